@@ -1,0 +1,59 @@
+// The contests that all connections share. A change runs on a draft, so if it's refused or panics,
+// the state stays as it was and the other connections carry on.
+import shared_state { SharedState, Table, Visitor }
+import tasks
+import ./command { Name, Refusal }
+import ./contest { Contest, Outbox }
+
+const max_contests = 1_000
+const contest_changed = tasks.Notify.new()
+
+pub shared port Shared = SharedState<State>
+
+pub type State { contests: Table<Name, Contest> = Table() }
+
+fn State.visit_tables(edit self, edit visitor: Visitor) { @contests.visit(edit visitor) }
+
+pub fn new() -> SharedState<State> { shared_state.new(State {}, State.visit_tables) }
+
+// A player's place in a contest. However their connection ends, dropping this gives the place up.
+pub unique type Seat { contest: Name, pub readonly pilot: Name } cleanup leave(contest, pilot)
+
+pub fn join(contest: Name, pilot: Name) -> Seat fails Refusal {
+  shared_state.change(Shared, (state, tx) => {
+    if state.contests.size() >= max_contests and not state.contests.has(contest) {
+      fail Refusal.too_many_contests
+    }
+
+    state.contests.get_or_insert(contest, Contest()).join(pilot)
+    tx.wake_all(changes_to(contest))
+  })
+
+  Seat { contest, pilot }
+}
+
+fn leave(name: Name, pilot: Name) {
+  shared_state.change(Shared, (state, tx) => {
+    edit contest = state.contests.get_to_edit(name) else return
+    contest.leave(pilot)
+    if contest.is_empty() { state.contests.remove(name) }
+    tx.wake_all(changes_to(name))
+  })
+}
+
+fn changes_to(contest: Name) -> tasks.Notify { contest_changed.derive_from_text(contest) }
+
+pub fn Seat.changes(self) -> tasks.Notify { changes_to(@contest) }
+
+// Replies go through the outbox too, which keeps them in order with the contest's notices.
+pub fn Seat.tell(self, text: Str) {
+  shared_state.change(Shared, (state, _) => state.contests.at_to_edit(@contest).tell(@pilot, text))
+}
+
+pub fn Seat.has_output(self) -> Bool {
+  shared_state.read(Shared, state => state.contests.at(@contest).has_output(@pilot))
+}
+
+pub fn Seat.take_outbox(self) -> Outbox {
+  shared_state.change(Shared, (state, _) => state.contests.at_to_edit(@contest).take_outbox(@pilot))
+}
