@@ -1,0 +1,89 @@
+// One game, from launch to landing. The sky and the pilots are private to this module, so the rest
+// of the server knows only what's in a View.
+import random
+import ./balloon { Obstacle, Order }
+import ./command { Name }
+import ./course { Course }
+import ./land { Offset, Region }
+import ./pilot { AlreadyOrdered, Appearance, Pilot }
+import ./sky { Sky, top_layer }
+
+pub const turn_count = 24
+
+pub type Flight {
+  sky: Sky,
+  course: Course,
+  pilots: List<Pilot>,
+  pub readonly turns_flown: Size = 0,
+}
+  // Every clue in every notebook is true.
+  claim every pilot in @pilots { pilot.notebook.is_true_of(@sky) }
+
+// Everyone launches from the same square and layer, so that no place in the list is luckier.
+pub fn Flight.new(seed: Int, names: [Name]) -> Flight {
+  var rng = random.new(seed)
+  sky = Sky.generate(edit rng)
+  course = Course.generate(edit rng)
+  Flight { sky, course, pilots: names.map(name => Pilot.launch(name, course.launch, sky)) }
+}
+
+fn Flight.index_of(self, name: Name) -> Size {
+  @pilots.find_where(pilot => pilot.name == name) else panic("only a flight's pilots play in it")
+}
+
+pub fn Flight.give_order(edit self, name: Name, order: Order) fails AlreadyOrdered | Obstacle {
+  @pilots[@index_of(name)].give_order(order)
+}
+
+pub fn Flight.has_all_orders(self) -> Bool { @pilots.all(pilot => pilot.order is not none) }
+
+pub fn Flight.is_over(self) -> Bool { @turns_flown >= turn_count }
+
+// Carries out everyone's order at once.
+pub fn Flight.fly_turn(edit self) {
+  claim @pilots.size == (old @pilots).size and @turns_flown == old @turns_flown + 1
+  claim every i in 0..@pilots.size {
+    @pilots[i].balloon == (old @pilots)[i].next_balloon(old @sky)
+  }
+
+  // Balloons that drift in the same layer, from the same region, move by the same amount.
+  claim every i in 0..@pilots.size {
+    every j in 0..@pilots.size {
+      if @pilots[i].balloon.layer == @pilots[j].balloon.layer
+          and (old @pilots)[i].balloon.position.region()
+            == (old @pilots)[j].balloon.position.region() {
+        movement((old @pilots)[i], @pilots[i]) == movement((old @pilots)[j], @pilots[j])
+      }
+    }
+  }
+
+  sightings = @pilots.map(pilot => pilot.next_sighting(@sky))
+  @pilots = @pilots.map(pilot => pilot.after_turn(@sky, sightings))
+  @turns_flown += 1
+}
+
+spec fn movement(before: Pilot, after: Pilot) -> Offset {
+  before.balloon.position.offset_to(after.balloon.position)
+}
+
+// All that one pilot may know. `pilots` has everyone in the order that they joined, `own` included.
+pub data View { turns_flown: Size, course: Course, own: Pilot, pilots: List<Appearance> }
+
+pub fn Flight.view(self, name: Name) -> View {
+  claim result.own.name == name
+  claim result.pilots == @pilots.map(pilot => pilot.appearance())
+
+  // The notebook that a pilot is shown never rules out the true wind.
+  claim every region: Region {
+    every layer in 1..=top_layer {
+      result.own.notebook.entry(region, layer).allows(@sky.wind(region, layer))
+    }
+  }
+
+  View {
+    turns_flown: @turns_flown,
+    course: @course,
+    own: @pilots[@index_of(name)],
+    pilots: @pilots.map(pilot => pilot.appearance()),
+  }
+}

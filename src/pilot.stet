@@ -1,0 +1,101 @@
+// One pilot in flight: what they keep to themselves, and what their rivals can see of them.
+import ./balloon { Balloon, Obstacle, Order }
+import ./command { Name }
+import ./land { Position }
+import ./notebook { Clue, Notebook, is_true }
+import ./sky { Band, Sky, Wind, band_of }
+
+pub type Pilot {
+  pub readonly name: Name,
+  pub readonly balloon: Balloon,
+  pub readonly notebook: Notebook = Notebook(),
+  pub readonly order: Order? = none,      // for this turn
+  pub readonly last_drift: Wind? = none,  // the wind that carried them last turn
+}
+  claim if @order is some(order) { @balloon.obstacle_to(order) is none }
+
+pub fn Pilot.launch(name: Name, position: Position, sky: Sky) -> Pilot {
+  claim result.notebook.is_true_of(sky)
+
+  var pilot = Pilot { name, balloon: Balloon(position) }
+  pilot.notebook.record(felt_by(pilot.balloon, sky))
+  pilot
+}
+
+fn felt_by(balloon: Balloon, sky: Sky) -> Clue {
+  region = balloon.position.region()
+  :felt(region, balloon.layer, sky.wind(region, balloon.layer))
+}
+
+pub data AlreadyOrdered { order: Order }
+
+pub fn Pilot.give_order(edit self, order: Order) fails AlreadyOrdered | Obstacle {
+  // An order that has been accepted is final.
+  claim succeeds == (old @order is none and @balloon.obstacle_to(order) is none)
+  claim self == if succeeds { Pilot { ..old self, order } } else { old self }
+
+  if @order is some(given) { fail AlreadyOrdered { order: given } }
+  if @balloon.obstacle_to(order) is some(obstacle) { fail obstacle }
+  @order = order
+}
+
+// A pilot who gave no order holds.
+pub fn Pilot.next_balloon(self, sky: Sky) -> Balloon { @balloon.after_turn(@order else :hold, sky) }
+
+// What everyone learns by watching this pilot's coming drift.
+pub fn Pilot.next_sighting(self, sky: Sky) -> Clue {
+  claim is_true(result, sky)
+
+  region = @balloon.position.region()
+  layer = @next_balloon(sky).layer
+  :seen(region, band_of(layer), sky.wind(region, layer))
+}
+
+// The pilot one turn later. They've felt the wind that carried them, and the one where they arrive.
+pub fn Pilot.after_turn(self, sky: Sky, sightings: [Clue]) -> Pilot {
+  proved require @notebook.is_true_of(sky), every clue in sightings { is_true(clue, sky) }
+  claim result.notebook.is_true_of(sky)
+  claim result.balloon == @next_balloon(sky) and result.order is none
+
+  balloon = @next_balloon(sky)
+  region = @balloon.position.region()
+  wind = sky.wind(region, balloon.layer)
+
+  var notebook = @notebook
+  notebook.record(:felt(region, balloon.layer, wind))
+  notebook.record(felt_by(balloon, sky))
+  for clue in sightings {
+    invariant notebook.is_true_of(sky)
+
+    notebook.record(clue)
+  }
+
+  Pilot { ..self, balloon, notebook, order: none, last_drift: wind }
+}
+
+// All that rivals are told about a pilot.
+pub data Appearance {
+  name: Name,
+  position: Position,
+  band: Band,
+  last_drift: Wind?,
+  is_choosing: Bool,
+}
+
+pub fn Pilot.appearance(self) -> Appearance {
+  Appearance {
+    name: @name,
+    position: @balloon.position,
+    band: band_of(@balloon.layer),
+    last_drift: @last_drift,
+    is_choosing: @order is none,
+  }
+}
+
+// Two pilots look the same whatever their orders, fuel, notebooks and layers within a band.
+pub proof fn secrets_dont_show(a: Pilot, b: Pilot) {
+  require a.name == b.name, a.balloon.position == b.balloon.position, a.last_drift == b.last_drift
+  require (a.balloon.layer + 1) / 2 == (b.balloon.layer + 1) / 2
+  require (a.order is none) == (b.order is none)
+  claim a.appearance() == b.appearance()
+}
