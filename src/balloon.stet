@@ -1,5 +1,6 @@
 // One balloon: the orders that it can take, and how it climbs, sinks and drifts.
 import ./land { Position }
+import ./refusal { Refusal }
 import ./sky { Layer, Sky, top_layer }
 
 const launch_layer = 3
@@ -7,14 +8,6 @@ const full_tank = 10
 
 pub type Fuel = Int where 0 <= it <= full_tank  // in burns
 pub type Order = burn | hold | vent
-
-// Why a balloon can't take an order.
-pub table Obstacle | message: Str {
-  no_fuel          | "you're out of fuel"
-  ceiling          | "you can't go above layer 6"
-  floor            | "you can't go below layer 1"
-  rising           | "your burn lifts you this turn, and can't be taken back"
-}
 
 pub type Balloon {
   pub readonly position: Position,
@@ -30,7 +23,7 @@ pub fn Balloon.lifted_layer(self) -> Layer {
   if @is_rising { @layer + 1 } else { @layer }
 }
 
-pub fn Balloon.obstacle_to(self, order: Order) -> Obstacle? {
+pub fn Balloon.obstacle_to(self, order: Order) -> Refusal? {
   // An order is refused only if it can't be carried out.
   claim (result is none) == match order {
     :hold => true

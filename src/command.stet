@@ -1,4 +1,5 @@
 // The lines that a player can send.
+import ./refusal { Refusal }
 
 // The name of a pilot or a contest. Others see it, so it can't hold anything that would pass for
 // the server's own text or control their terminal.
@@ -13,18 +14,6 @@ pub const help = """
     help, quit
 
   """
-
-// Why a command wasn't carried out.
-pub table Refusal   | message: Str {
-  unknown_command   | "that isn't a command; try `help`"
-  bad_join          | "say `join CONTEST NAME`, each 1 to 12 letters, digits, - or _"
-  already_joined    | "you're already in a contest"
-  name_taken        | "that name is taken in this contest"
-  contest_full      | "that contest already has 8 pilots"
-  too_many_contests | "the server has no room for another contest"
-}
-
-pub fn Refusal.line(self) -> Text { "error: {@message}\n" }
 
 pub fn parse(line: [u8]) -> Command fails Refusal {
   text = line.utf8_lossy().lower_ascii()

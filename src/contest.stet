@@ -1,5 +1,6 @@
 // One contest: the players in it, and the text that each has yet to be sent.
-import ./command { Name, Refusal }
+import ./command { Name }
+import ./refusal { Refusal }
 
 const max_pilots = 8
 const max_outbox_size = 64 << 10  // A player who falls further behind than this is disconnected.

@@ -1,11 +1,12 @@
 // One game, from launch to landing. The sky and the pilots are private to this module, so the rest
 // of the server knows only what's in a View.
 import random
-import ./balloon { Obstacle, Order }
+import ./balloon { Order }
 import ./command { Name }
 import ./course { Course }
 import ./land { Offset, Region }
-import ./pilot { AlreadyOrdered, Appearance, Pilot }
+import ./pilot { Appearance, Pilot }
+import ./refusal { Refusal }
 import ./sky { Sky, top_layer }
 
 pub const turn_count = 24
@@ -31,7 +32,7 @@ fn Flight.index_of(self, name: Name) -> Size {
   @pilots.find_where(pilot => pilot.name == name) else panic("only a flight's pilots play in it")
 }
 
-pub fn Flight.give_order(edit self, name: Name, order: Order) fails AlreadyOrdered | Obstacle {
+pub fn Flight.give_order(edit self, name: Name, order: Order) fails Refusal {
   @pilots[@index_of(name)].give_order(order)
 }
 

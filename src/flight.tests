@@ -3,7 +3,7 @@ const names: List<Name> = ["ann", "bob", "cat"]
 // Flies a turn in which each pilot, in order, tries an order. One whose order is refused holds.
 fn Flight.fly(edit self, orders: [Order]) {
   for index, order in orders {
-    @give_order(names[index], order) catch Obstacle(_) {}
+    @give_order(names[index], order) catch :no_fuel | :ceiling | :floor | :rising {}
   }
 
   @fly_turn()
@@ -12,7 +12,7 @@ fn Flight.fly(edit self, orders: [Order]) {
 test "a turn is ready once everyone has ordered, and an order is final" {
   var flight = Flight(1, names[..2])
   flight.give_order("ann", :burn)
-  expect flight.give_order("ann", :hold) fails AlreadyOrdered { order: :burn }
+  expect flight.give_order("ann", :hold) fails :already_ordered
   expect not flight.has_all_orders()
 
   flight.give_order("bob", :hold)

@@ -1,8 +1,9 @@
 // One pilot in flight: what they keep to themselves, and what their rivals can see of them.
-import ./balloon { Balloon, Obstacle, Order }
+import ./balloon { Balloon, Order }
 import ./command { Name }
 import ./land { Position }
 import ./notebook { Clue, Notebook, is_true }
+import ./refusal { Refusal }
 import ./sky { Band, Sky, Wind, band_of }
 
 pub type Pilot {
@@ -27,14 +28,12 @@ fn felt_by(balloon: Balloon, sky: Sky) -> Clue {
   :felt(region, balloon.layer, sky.wind(region, balloon.layer))
 }
 
-pub data AlreadyOrdered { order: Order }
-
-pub fn Pilot.give_order(edit self, order: Order) fails AlreadyOrdered | Obstacle {
+pub fn Pilot.give_order(edit self, order: Order) fails Refusal {
   // An order that has been accepted is final.
   claim succeeds == (old @order is none and @balloon.obstacle_to(order) is none)
   claim self == if succeeds { Pilot { ..old self, order } } else { old self }
 
-  if @order is some(given) { fail AlreadyOrdered { order: given } }
+  if @order is not none { fail Refusal.already_ordered }
   if @balloon.obstacle_to(order) is some(obstacle) { fail obstacle }
   @order = order
 }

@@ -2,8 +2,9 @@
 // the state stays as it was and the other connections carry on.
 import shared_state { SharedState, Table, Visitor }
 import tasks
-import ./command { Name, Refusal }
+import ./command { Name }
 import ./contest { Contest, Outbox }
+import ./refusal { Refusal }
 
 const max_contests = 1_000
 const contest_changed = tasks.Notify.new()

@@ -2,7 +2,8 @@
 import net
 import tasks
 import server/listener
-import ./command { Refusal }
+import ./command
+import ./refusal { Refusal }
 import ./state { Seat }
 
 const max_line_size = 256

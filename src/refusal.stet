@@ -1,0 +1,16 @@
+// Why a command wasn't carried out. A refused command changes nothing.
+pub table Refusal   | message: Str {
+  unknown_command   | "that isn't a command; try `help`"
+  bad_join          | "say `join CONTEST NAME`, each 1 to 12 letters, digits, - or _"
+  already_joined    | "you're already in a contest"
+  name_taken        | "that name is taken in this contest"
+  contest_full      | "that contest already has 8 pilots"
+  too_many_contests | "the server has no room for another contest"
+  already_ordered   | "you've given your order for this turn, and it's final"
+  no_fuel           | "you're out of fuel"
+  ceiling           | "you can't go above layer 6"
+  floor             | "you can't go below layer 1"
+  rising            | "your burn lifts you this turn, and can't be taken back"
+}
+
+pub fn Refusal.line(self) -> Text { "error: {@message}\n" }
