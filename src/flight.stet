@@ -5,7 +5,7 @@ import ./balloon { Order }
 import ./command { Name }
 import ./course { Course }
 import ./land { Offset, Region }
-import ./pilot { Appearance, Pilot }
+import ./pilot { Appearance, Mark, Pilot, keeps_marks }
 import ./refusal { Refusal }
 import ./sky { Sky, top_layer }
 
@@ -19,6 +19,11 @@ pub type Flight {
 }
   // Every clue in every notebook is true.
   claim every pilot in @pilots { pilot.notebook.is_true_of(@sky) }
+  // Nothing changes a marker's points once it's dropped.
+  claim every method {
+    @pilots.size == (old @pilots).size
+      and every i in 0..@pilots.size { keeps_marks((old @pilots)[i], @pilots[i]) }
+  }
 
 // Everyone launches from the same square and layer, so that no place in the list is luckier.
 pub fn Flight.new(seed: Int, names: [Name]) -> Flight {
@@ -36,9 +41,25 @@ pub fn Flight.give_order(edit self, name: Name, order: Order) fails Refusal {
   @pilots[@index_of(name)].give_order(order)
 }
 
-pub fn Flight.has_all_orders(self) -> Bool { @pilots.all(pilot => pilot.order is not none) }
+pub fn Flight.drop_marker(edit self, name: Name) -> Mark fails Refusal {
+  @pilots[@index_of(name)].drop_marker(@course)
+}
 
-pub fn Flight.is_over(self) -> Bool { @turns_flown >= turn_count }
+// For the landing: each pilot who is in reach of a target that they haven't marked drops there.
+pub fn Flight.drop_last_markers(edit self) -> List<Mark> {
+  var marks = List<Mark>()
+  for edit pilot in @pilots {
+    marks.push(pilot.drop_marker(@course) catch _ { continue })
+  }
+
+  marks
+}
+
+pub fn Flight.has_all_orders(self) -> Bool { not @pilots.any(pilot => pilot.is_choosing()) }
+
+pub fn Flight.is_over(self) -> Bool {
+  @turns_flown >= turn_count or not @pilots.any(pilot => pilot.is_competing())
+}
 
 // Carries out everyone's order at once.
 pub fn Flight.fly_turn(edit self) {

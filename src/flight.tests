@@ -1,3 +1,5 @@
+import ./course { Target }
+
 const names: List<Name> = ["ann", "bob", "cat"]
 
 // Flies a turn in which each pilot, in order, tries an order. One whose order is refused holds.
@@ -51,4 +53,35 @@ test "a pilot knows the wind where they are, and the drifts that they see are th
   }
 
   expect flight.is_over()
+}
+
+// Puts a pilot's balloon this many squares east of a target.
+fn Flight.place(edit self, index: Size, target: Target, east: Int) {
+  position = @course.position_of(target).moved(Offset { east, north: 0 })
+  @pilots[index] = Pilot.launch(names[index], position, @sky)
+}
+
+test "a marker scores by its distance, and only once at each target" {
+  (east, points) = each((0, 100), (1, 70), (-2, 40), (3, 20))
+  var flight = Flight(1, names)
+  flight.place(0, :b, east)
+  expect flight.drop_marker("ann")
+    == Mark { pilot: "ann", target: :b, distance: east.abs(), points }
+  expect flight.drop_marker("ann") fails :already_marked
+  expect flight.view("bob").pilots.map(pilot => pilot.score) == [points, 0, 0]
+}
+
+test "a marker isn't wasted out of reach" {
+  var flight = Flight(1, names)
+  flight.place(0, :b, 4)
+  expect flight.drop_marker("ann") fails :out_of_reach
+}
+
+test "the landing drops the markers that can still score" {
+  var flight = Flight(1, names)
+  flight.place(0, :a, 0)
+  flight.place(1, :c, 2)
+  _ = flight.drop_marker("ann")
+  expect flight.drop_last_markers() == [Mark { pilot: "bob", target: :c, distance: 2, points: 40 }]
+  expect flight.view("cat").pilots.map(pilot => pilot.score) == [100, 40, 0]
 }

@@ -1,6 +1,7 @@
 // One pilot in flight: what they keep to themselves, and what their rivals can see of them.
 import ./balloon { Balloon, Order }
 import ./command { Name }
+import ./course { Course, Points, Target, points_at, reach }
 import ./land { Position }
 import ./notebook { Clue, Notebook, is_true }
 import ./refusal { Refusal }
@@ -10,8 +11,9 @@ pub type Pilot {
   pub readonly name: Name,
   pub readonly balloon: Balloon,
   pub readonly notebook: Notebook = Notebook(),
-  pub readonly order: Order? = none,      // for this turn
-  pub readonly last_drift: Wind? = none,  // the wind that carried them last turn
+  pub readonly order: Order? = none,             // for this turn
+  pub readonly last_drift: Wind? = none,         // the wind that carried them last turn
+  pub readonly marks: [Points?; 3] = [none; 3],  // what their marker scored at each target
 }
   claim if @order is some(order) { @balloon.obstacle_to(order) is none }
 
@@ -38,6 +40,48 @@ pub fn Pilot.give_order(edit self, order: Order) fails Refusal {
   @order = order
 }
 
+pub fn Pilot.has_marked(self, target: Target) -> Bool { @marks[Int(target)] is not none }
+
+pub fn Pilot.score(self) -> Int { @marks.sum(mark => mark else 0) }
+
+// A marker that has just been dropped.
+pub data Mark { pilot: Name, target: Target, distance: Size, points: Points }
+
+// The marker falls straight down, onto the square under the balloon.
+pub fn Pilot.drop_marker(edit self, course: Course) -> Mark fails Refusal {
+  claim if fails { self == old self } else { self == Pilot { ..old self, marks: @marks } }
+  claim if succeeds {
+    result.distance == @balloon.position.distance_to(course.position_of(result.target))
+      and result.distance <= reach
+      and result.points == points_at(result.distance)
+      and not (old self).has_marked(result.target)
+      and @marks[Int(result.target)] == result.points
+      and @score() == (old self).score() + result.points
+  }
+
+  claim succeeds
+    == (course.target_in_reach(@balloon.position) is some(near) and not (old self).has_marked(near))
+  claim keeps_marks(old self, self)
+
+  target = course.target_in_reach(@balloon.position) else fail Refusal.out_of_reach
+  if @has_marked(target) { fail Refusal.already_marked }
+
+  distance = @balloon.position.distance_to(course.position_of(target))
+  points = points_at(distance)
+  @marks[Int(target)] = points
+  Mark { pilot: @name, target, distance, points }
+}
+
+// Points that have been scored are never changed or taken away.
+pub spec fn keeps_marks(before: Pilot, after: Pilot) -> Bool {
+  every i in 0..3 { before.marks[i] is none or after.marks[i] == before.marks[i] }
+}
+
+// A pilot with no markers left only drifts along, and nobody waits for them.
+pub fn Pilot.is_competing(self) -> Bool { @marks.any(mark => mark is none) }
+
+pub fn Pilot.is_choosing(self) -> Bool { @is_competing() and @order is none }
+
 // A pilot who gave no order holds.
 pub fn Pilot.next_balloon(self, sky: Sky) -> Balloon { @balloon.after_turn(@order else :hold, sky) }
 
@@ -54,7 +98,7 @@ pub fn Pilot.next_sighting(self, sky: Sky) -> Clue {
 pub fn Pilot.after_turn(self, sky: Sky, sightings: [Clue]) -> Pilot {
   proved require @notebook.is_true_of(sky), every clue in sightings { is_true(clue, sky) }
   claim result.notebook.is_true_of(sky)
-  claim result.balloon == @next_balloon(sky) and result.order is none
+  claim result.balloon == @next_balloon(sky) and result.order is none and result.marks == @marks
 
   balloon = @next_balloon(sky)
   region = @balloon.position.region()
@@ -79,6 +123,8 @@ pub data Appearance {
   band: Band,
   last_drift: Wind?,
   is_choosing: Bool,
+  marks: [Points?; 3],
+  score: Int,
 }
 
 pub fn Pilot.appearance(self) -> Appearance {
@@ -87,7 +133,9 @@ pub fn Pilot.appearance(self) -> Appearance {
     position: @balloon.position,
     band: band_of(@balloon.layer),
     last_drift: @last_drift,
-    is_choosing: @order is none,
+    is_choosing: @is_choosing(),
+    marks: @marks,
+    score: @score(),
   }
 }
 
@@ -95,6 +143,6 @@ pub fn Pilot.appearance(self) -> Appearance {
 pub proof fn secrets_dont_show(a: Pilot, b: Pilot) {
   require a.name == b.name, a.balloon.position == b.balloon.position, a.last_drift == b.last_drift
   require (a.balloon.layer + 1) / 2 == (b.balloon.layer + 1) / 2
-  require (a.order is none) == (b.order is none)
+  require (a.order is none) == (b.order is none), a.marks == b.marks
   claim a.appearance() == b.appearance()
 }

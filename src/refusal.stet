@@ -11,6 +11,8 @@ pub table Refusal   | message: Str {
   ceiling           | "you can't go above layer 6"
   floor             | "you can't go below layer 1"
   rising            | "your burn lifts you this turn, and can't be taken back"
+  out_of_reach      | "no target is within 3 squares"
+  already_marked    | "you've already marked this target"
 }
 
 pub fn Refusal.line(self) -> Text { "error: {@message}\n" }
