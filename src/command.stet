@@ -1,4 +1,5 @@
 // The lines that a player can send.
+import ./balloon { Order }
 import ./refusal { Refusal }
 
 // The name of a pilot or a contest. Others see it, so it can't hold anything that would pass for
@@ -6,11 +7,19 @@ import ./refusal { Refusal }
 pub type Name = Text
   where 1 <= it.size <= 12, it.bytes.all(byte => byte is 'a'..='z' | '0'..='9' | '-' | '_')
 
-pub type Command = join(contest: Name, pilot: Name) | help | quit
+pub type Command = join(contest: Name, pilot: Name) | act(Action) | help | quit
+
+// What a player can do once they're in a contest.
+pub type Action = start(seed: Int?) | order(Order) | look
 
 pub const help = """
   Commands:
     join CONTEST NAME  enter a contest, or open a new one
+    start [SEED]       launch everyone who has joined (2 to 8 pilots)
+    burn               spend fuel now, to rise one layer on the following turn
+    hold               do nothing this turn
+    vent               sink one layer at once
+    look               show this turn again
     help, quit
 
   """
@@ -20,6 +29,12 @@ pub fn parse(line: [u8]) -> Command fails Refusal {
   match text.words().list() {
     ["join", contest, pilot] => :join(parse_name(contest), parse_name(pilot))
     ["join", ..] => fail Refusal.bad_join
+    ["start"] => :act(:start(none))
+    ["start", seed] => :act(:start(parse_seed(seed) else fail Refusal.bad_seed))
+    ["burn"] => :act(:order(:burn))
+    ["hold"] => :act(:order(:hold))
+    ["vent"] => :act(:order(:vent))
+    ["look"] => :act(:look)
     ["help"] => :help
     ["quit"] => :quit
     else => fail Refusal.unknown_command
@@ -28,6 +43,11 @@ pub fn parse(line: [u8]) -> Command fails Refusal {
 
 fn parse_name(word: Str) -> Name fails Refusal { Name.of(word) else fail Refusal.bad_join }
 
+fn parse_seed(word: Str) -> Int? { Int.of(try word.to_u64()) }
+
+expect parse("start 9223372036854775807") == :act(:start(Int.max_value()))
+expect parse("start 9223372036854775808") fails :bad_seed
+expect parse("start -1") fails :bad_seed
 expect parse("  JOIN Dawn  ann ") == :join("dawn", "ann")
 expect parse("join dawn") fails :bad_join
 expect parse("join dawn thirteen-long") fails :bad_join

@@ -1,7 +1,12 @@
-// One contest: the players in it, and the text that each has yet to be sent.
-import ./command { Name }
+// One contest: the players in it, their flight if they're in the air, and the text that each has
+// yet to be sent.
+import ./balloon { Order }
+import ./command { Action, Name }
+import ./flight { Flight, View }
 import ./refusal { Refusal }
+import ./report
 
+const min_pilots = 2
 const max_pilots = 8
 const max_outbox_size = 64 << 10  // A player who falls further behind than this is disconnected.
 
@@ -16,13 +21,14 @@ fn Outbox.add(edit self, text: Str) {
 
 data Member { name: Name, outbox: Outbox = Outbox {} }
 
-pub type Contest { members: List<Member> = [] }
+pub type Contest { members: List<Member> = [], flight: Flight? = none }
 
 pub fn Contest.new() -> Contest { Contest {} }
 
 pub fn Contest.is_empty(self) -> Bool { @members.is_empty() }
 
 pub fn Contest.join(edit self, name: Name) fails Refusal {
+  if @flight is not none { fail Refusal.in_flight }
   if @members.any(member => member.name == name) { fail Refusal.name_taken }
   if @members.size >= max_pilots { fail Refusal.contest_full }
   @members.push(Member { name })
@@ -32,6 +38,60 @@ pub fn Contest.join(edit self, name: Name) fails Refusal {
 pub fn Contest.leave(edit self, name: Name) {
   @members.retain(member => member.name != name)
   @tell_everyone("{name} left. {@roll_call()}\n")
+}
+
+pub fn Contest.act(edit self, name: Name, action: Action) fails Refusal {
+  match action {
+    :start(seed) => @start(name, seed)
+    :order(order) => @give_order(name, order)
+    :look => @tell(name, report.turn(@view(name)))
+  }
+}
+
+// Whoever knows the seed can know the winds. So a random one is kept secret, and everyone is told
+// about a chosen one.
+fn Contest.start(edit self, name: Name, chosen_seed: Int?) fails Refusal {
+  if @flight is not none { fail Refusal.in_flight }
+  if @members.size < min_pilots { fail Refusal.too_few_pilots }
+
+  seed = chosen_seed else Random.below(Int.max_value())
+  @flight = Flight(seed, @members.map(member => member.name))
+  sky = if chosen_seed is none { "an unknown sky" } else { "a sky of their choice, seed {seed}" }
+  @tell_everyone("{name} launched the balloons into {sky}.\n")
+  @begin_turn()
+}
+
+fn Contest.give_order(edit self, name: Name, order: Order) fails Refusal {
+  edit flight = @flight else fail Refusal.not_in_flight
+  flight.give_order(name, order)
+  for edit member in @members {
+    member.outbox.add(
+      if member.name == name { "You chose to {order.name}.\n" } else { "{name} has chosen.\n" }
+    )
+  }
+
+  if flight.has_all_orders() { @end_turn() }
+}
+
+fn Contest.begin_turn(edit self) {
+  flight = @flight else panic("a turn is part of a flight")
+  for edit member in @members { member.outbox.add(report.turn(flight.view(member.name))) }
+}
+
+fn Contest.end_turn(edit self) {
+  edit flight = @flight else panic("a turn is part of a flight")
+  flight.fly_turn()
+  if flight.is_over() { @land() } else { @begin_turn() }
+}
+
+// The members stay together, and can start again.
+fn Contest.land(edit self) {
+  @flight = none
+  @tell_everyone("\n== Landed ==\n")
+}
+
+fn Contest.view(self, name: Name) -> View fails Refusal {
+  (@flight else fail Refusal.not_in_flight).view(name)
 }
 
 fn Contest.roll_call(self) -> Text { "Pilots: {@members.map(member => member.name).join(", ")}." }

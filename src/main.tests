@@ -20,6 +20,13 @@ fn gather(contest: Str, pilots: [Str]) {
   for pilot in pilots { _ = receive(pilot) }
 }
 
+// Gathers the pilots and launches them, and reads all that they're told about it.
+fn launch(contest: Str, pilots: [Str], seed: Int) {
+  gather(contest, pilots)
+  _ = say(pilots[0], "start {seed}")
+  for pilot in pilots { _ = receive(pilot) }
+}
+
 test "players hear who joins and leaves their own contest" with scenarios {
   with_server(() => {
     expect receive("ann") == "Borrowing the Wind. Say `join CONTEST NAME` to play, or `help`.\n"
@@ -82,5 +89,66 @@ test "a shutdown doesn't wait for an idle player" with scenarios {
     send_sigterm()
     expect since.exit_codes() == [0]
     expect checkpoint().at - since.at < 1000
+  })
+}
+
+test "a flight needs two pilots, and takes nobody on once it's in the air" with scenarios {
+  with_server(() => {
+    expect say("ann", "start").ends_with("error: join a contest first, with `join CONTEST NAME`\n")
+    gather("dawn", ["ann"])
+    expect say("ann", "start") == "error: a flight needs at least 2 pilots\n"
+    expect say("ann", "burn").starts_with("error: the balloons haven't launched")
+
+    gather("dawn", ["bob"])
+    expect say("bob", "start").starts_with("bob launched the balloons into an unknown sky.\n")
+    in_the_air = "error: that contest is in the air; wait for it to land\n"
+    expect say("bob", "start") == in_the_air
+    expect say("cat", "join dawn cat").ends_with(in_the_air)
+  })
+}
+
+test "a burn lifts on the following turn, and can't be taken back" with scenarios {
+  with_server(() => {
+    launch("dawn", ["ann", "bob"], 1)
+    expect say("ann", "burn") == "You chose to burn.\n"
+    expect say("ann", "hold") == "error: you've given your order for this turn, and it's final\n"
+    expect say("ann", "look").ends_with("You chose to burn. Still choosing: bob.\n")
+
+    _ = say("bob", "hold")
+    second_turn = receive("ann")
+    expect second_turn.contains("in layer 3, rising to 4 this turn, with 9 burns left.")
+    expect second_turn.ends_with("Your order? (burn, hold)\n")
+    expect say("ann", "vent") == "error: your burn lifts you this turn, and can't be taken back\n"
+
+    _ = say("bob", "hold")
+    expect say("ann", "hold").contains("in layer 4, with 9 burns left.")
+  })
+}
+
+test "a rival is told the same whether a pilot burns or holds" with scenarios {
+  with_server(() => {
+    transcripts = ["burn", "hold"].map(order => {
+      launch(order, ["ann", "bob"], 1)
+      _ = say("bob", order)
+      transcript = receive("ann") + say("ann", "look") + say("ann", "vent")
+      for pilot in ["ann", "bob"] { close(pilot) }
+      transcript
+    })
+
+    expect transcripts[0] == transcripts[1]
+    expect transcripts[0].starts_with("bob has chosen.\n") and transcripts[0].contains("Turn 2 of")
+  })
+}
+
+test "eight pilots who order at once fly exactly one turn" with scenarios {
+  with_server(() => {
+    pilots = ["a", "b", "c", "d", "e", "f", "g", "h"]
+    launch("dawn", pilots, 1)
+    replies = simulate(only: [], () => tasks.map(pilots, pilot => say(pilot, "vent")))
+    for index, pilot in pilots {
+      transcript = replies[index] + receive(pilot)
+      expect transcript.count(" has chosen.") == 7 and transcript.count("== Turn") == 1
+      expect transcript.contains("== Turn 2 of 24 ==") and transcript.contains(" in layer 2,")
+    }
   })
 }

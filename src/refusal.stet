@@ -6,6 +6,11 @@ pub table Refusal   | message: Str {
   name_taken        | "that name is taken in this contest"
   contest_full      | "that contest already has 8 pilots"
   too_many_contests | "the server has no room for another contest"
+  not_joined        | "join a contest first, with `join CONTEST NAME`"
+  bad_seed          | "say `start`, or `start SEED` with a whole number from 0 to 9223372036854775807"
+  too_few_pilots    | "a flight needs at least 2 pilots"
+  in_flight         | "that contest is in the air; wait for it to land"
+  not_in_flight     | "the balloons haven't launched; say `start` when everyone is here"
   already_ordered   | "you've given your order for this turn, and it's final"
   no_fuel           | "you're out of fuel"
   ceiling           | "you can't go above layer 6"

@@ -2,7 +2,7 @@
 // the state stays as it was and the other connections carry on.
 import shared_state { SharedState, Table, Visitor }
 import tasks
-import ./command { Name }
+import ./command { Action, Name }
 import ./contest { Contest, Outbox }
 import ./refusal { Refusal }
 
@@ -45,6 +45,13 @@ fn leave(name: Name, pilot: Name) {
 fn changes_to(contest: Name) -> tasks.Notify { contest_changed.derive_from_text(contest) }
 
 pub fn Seat.changes(self) -> tasks.Notify { changes_to(@contest) }
+
+pub fn Seat.act(self, action: Action) fails Refusal {
+  shared_state.change(Shared, (state, tx) => {
+    state.contests.at_to_edit(@contest).act(@pilot, action)
+    tx.wake_all(@changes())
+  })
+}
 
 // Replies go through the outbox too, which keeps them in order with the contest's notices.
 pub fn Seat.tell(self, text: Str) {

@@ -33,6 +33,7 @@ fn wait_for_join(edit connection: listener.Connection) -> Seat? {
     {
       match command.parse(line) {
         :join(contest, pilot) => return state.join(contest, pilot)
+        :act(_) => fail Refusal.not_joined
         :help => connection.send(command.help)
         :quit => return none
       }
@@ -56,6 +57,7 @@ fn play(edit connection: listener.Connection, seat: Seat) {
     {
       match command.parse(line) {
         :join(_, _) => fail Refusal.already_joined
+        :act(action) => seat.act(action)
         :help => seat.tell(command.help)
         :quit => return
       }
