@@ -10,7 +10,7 @@ pub type Name = Text
 pub type Command = join(contest: Name, pilot: Name) | act(Action) | help | quit
 
 // What a player can do once they're in a contest.
-pub type Action = start(seed: Int?) | order(Order) | look
+pub type Action = start(seed: Int?) | order(Order) | drop | look
 
 pub const help = """
   Commands:
@@ -19,6 +19,7 @@ pub const help = """
     burn               spend fuel now, to rise one layer on the following turn
     hold               do nothing this turn
     vent               sink one layer at once
+    drop               drop a marker within 3 squares of a target; it takes no turn
     look               show this turn again
     help, quit
 
@@ -34,6 +35,7 @@ pub fn parse(line: [u8]) -> Command fails Refusal {
     ["burn"] => :act(:order(:burn))
     ["hold"] => :act(:order(:hold))
     ["vent"] => :act(:order(:vent))
+    ["drop"] => :act(:drop)
     ["look"] => :act(:look)
     ["help"] => :help
     ["quit"] => :quit

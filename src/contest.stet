@@ -44,6 +44,7 @@ pub fn Contest.act(edit self, name: Name, action: Action) fails Refusal {
   match action {
     :start(seed) => @start(name, seed)
     :order(order) => @give_order(name, order)
+    :drop => @drop_marker(name)
     :look => @tell(name, report.turn(@view(name)))
   }
 }
@@ -70,7 +71,19 @@ fn Contest.give_order(edit self, name: Name, order: Order) fails Refusal {
     )
   }
 
-  if flight.has_all_orders() { @end_turn() }
+  @end_turn_if_ready()
+}
+
+fn Contest.drop_marker(edit self, name: Name) fails Refusal {
+  edit flight = @flight else fail Refusal.not_in_flight
+  mark = flight.drop_marker(name)
+  @tell_everyone(report.mark(mark))
+  @end_turn_if_ready()
+}
+
+fn Contest.end_turn_if_ready(edit self) {
+  flight = @flight else return
+  if flight.is_over() { @land() } else if flight.has_all_orders() { @end_turn() }
 }
 
 fn Contest.begin_turn(edit self) {
@@ -86,8 +99,9 @@ fn Contest.end_turn(edit self) {
 
 // The members stay together, and can start again.
 fn Contest.land(edit self) {
-  @flight = none
-  @tell_everyone("\n== Landed ==\n")
+  var flight = @flight.take() else panic("only a flight can land")
+  for mark in flight.drop_last_markers() { @tell_everyone(report.mark(mark)) }
+  @tell_everyone(report.landing(flight.outcome() else panic("a flight lands when it's over")))
 }
 
 fn Contest.view(self, name: Name) -> View fails Refusal {

@@ -1,5 +1,5 @@
 // One game, from launch to landing. The sky and the pilots are private to this module, so the rest
-// of the server knows only what's in a View.
+// of the server knows only what's in a View, until the flight is over.
 import random
 import ./balloon { Order }
 import ./command { Name }
@@ -12,6 +12,7 @@ import ./sky { Sky, top_layer }
 pub const turn_count = 24
 
 pub type Flight {
+  seed: Int,
   sky: Sky,
   course: Course,
   pilots: List<Pilot>,
@@ -30,7 +31,7 @@ pub fn Flight.new(seed: Int, names: [Name]) -> Flight {
   var rng = random.new(seed)
   sky = Sky.generate(edit rng)
   course = Course.generate(edit rng)
-  Flight { sky, course, pilots: names.map(name => Pilot.launch(name, course.launch, sky)) }
+  Flight { seed, sky, course, pilots: names.map(name => Pilot.launch(name, course.launch, sky)) }
 }
 
 fn Flight.index_of(self, name: Name) -> Size {
@@ -108,4 +109,19 @@ pub fn Flight.view(self, name: Name) -> View {
     own: @pilots[@index_of(name)],
     pilots: @pilots.map(pilot => pilot.appearance()),
   }
+}
+
+// What everyone is told afterward.
+pub data Outcome { seed: Int, sky: Sky, pilots: List<Appearance> }
+
+pub fn Flight.outcome(self) -> Outcome? {
+  claim (result is not none) == @is_over()
+
+  if not @is_over() { return none }
+  Outcome { seed: @seed, sky: @sky, pilots: @pilots.map(pilot => pilot.appearance()) }
+}
+
+// Those with the top score share the win, unless nobody scored.
+pub fn Outcome.winners(self) -> List<Appearance> {
+  @pilots.filter(pilot => pilot.score > 0 and @pilots.all(rival => rival.score <= pilot.score))
 }

@@ -85,3 +85,15 @@ test "the landing drops the markers that can still score" {
   expect flight.drop_last_markers() == [Mark { pilot: "bob", target: :c, distance: 2, points: 40 }]
   expect flight.view("cat").pilots.map(pilot => pilot.score) == [100, 40, 0]
 }
+
+test "the top scorers share the win, and nobody wins with nothing" {
+  var flight = Flight(1, names)
+  expect flight.outcome() is none
+  for _ in 0..turn_count { flight.fly_turn() }
+  expect flight.outcome()?.winners() == []
+
+  for index, east in [1, 2, -1] { flight.place(index, :a, east) }
+  _ = flight.drop_last_markers()
+  outcome = flight.outcome() else panic("the flight is over")
+  expect outcome.winners().map(pilot => pilot.name) == ["ann", "cat"]
+}

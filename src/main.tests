@@ -152,3 +152,49 @@ test "eight pilots who order at once fly exactly one turn" with scenarios {
     }
   })
 }
+
+// On seed 2, these commands mark all three targets in ten turns.
+const winning_route = "burn burn burn hold hold vent drop hold hold drop burn hold drop"
+
+// Each of the pilots sends each command in turn. Returns all that the first of them is told.
+fn follow(route: Str, pilots: [Str]) -> Text {
+  var transcript = ""
+  for command in route.words() {
+    transcript.add(say(pilots[0], command))
+    for pilot in pilots[1..] { _ = say(pilot, command) }
+  }
+
+  transcript + receive(pilots[0])
+}
+
+test "a flight lands when the last marker is down, and can be flown again" with scenarios {
+  with_server(() => {
+    launch("dawn", ["ann", "bob"], 2)
+    expect say("ann", "drop") == "error: no target is within 3 squares\n"
+    transcript = follow(winning_route, ["ann", "bob"])
+    expect transcript.count("(`drop` now for ") >= 3
+    expect transcript.count("bob dropped a marker") == 3
+    expect transcript.cut_text("== Landed ==\n").1 == """
+       ann           A 70   B 40   C 40   150 points
+       bob           A 70   B 40   C 40   150 points
+      The win is shared by ann, bob.
+      Say `start` for a new sky, or `start 2` to fly this one again.
+
+      """
+    expect say("bob", "start 2").contains("a sky of their choice, seed 2.\n\n== Turn 1 of 24 ==")
+  })
+}
+
+test "nobody waits for a pilot whose markers are all down" with scenarios {
+  with_server(() => {
+    launch("dawn", ["ann", "bob"], 2)
+    for command in winning_route.words() {
+      _ = say("ann", command)
+      if command != "drop" { _ = say("bob", command) }
+    }
+
+    expect say("ann", "look").ends_with("Your markers are all down. Enjoy the view.\n")
+    transcript = follow("hold ".repeat(14), ["bob"])
+    expect transcript.contains("== Turn 24 of 24 ==") and transcript.contains("\nann wins!\n")
+  })
+}

@@ -1,9 +1,9 @@
-// What players read. It's all made from a View, so it can't give away more than that holds.
+// What players read. It never sees a Flight, so it can't give away a flight's secrets.
 import ./balloon { Order }
-import ./course { Target }
-import ./flight { View, turn_count }
+import ./course { Target, points_at }
+import ./flight { Outcome, View, turn_count }
 import ./land { Offset, Position }
-import ./pilot { Appearance }
+import ./pilot { Appearance, Mark }
 
 // Where things stand for one pilot, and what they can do next.
 pub fn turn(view: View) -> Text {
@@ -40,7 +40,9 @@ fn targets(view: View) -> Text {
   parts = Target.all.map(target => {
     if view.own.has_marked(target) { return "{target.letter} marked" }
     offset = view.own.balloon.position.offset_to(view.course.position_of(target))
-    "{target.letter} {directions(offset)}"
+    points = points_at(view.own.balloon.position.distance_to(view.course.position_of(target)))
+    offer = if points > 0 { " (`drop` now for {points})" } else { "" }
+    "{target.letter} {directions(offset)}{offer}"
   })
 
   "Targets: {parts.join("; ")}."
@@ -68,6 +70,32 @@ fn prompt(view: View) -> Text {
 
   orders = Order.all.filter(order => view.own.balloon.obstacle_to(order) is none)
   "Your order? ({orders.map(order => order.name).join(", ")})"
+}
+
+pub fn mark(mark: Mark) -> Text {
+  miss = mark.distance.with_noun("square", "squares")
+  place = if mark.distance == 0 { "right on" } else { "{miss} from" }
+  "{mark.pilot} dropped a marker {place} {mark.target.letter}, for {mark.points} points.\n"
+}
+
+pub fn landing(outcome: Outcome) -> Text {
+  var text = "\n== Landed ==\n"
+  for pilot in outcome.pilots.sorted_by(pilot => -pilot.score) {
+    marks = Target.all.map(target => {
+      points = if pilot.marks[Int(target)] is some(scored) { "{scored}" } else { "-" }
+      "{target.letter} {points.pad_end(3)}"
+    })
+
+    text.add(" {pilot.name.pad_end(12)}  {marks.join("  ")}  {pilot.score} points\n")
+  }
+
+  text.add(match outcome.winners() {
+    [] => "Nobody scored, so the wind wins.\n"
+    [winner] => "{winner.name} wins!\n"
+    winners => "The win is shared by {winners.map(pilot => pilot.name).join(", ")}.\n"
+  })
+
+  text + "Say `start` for a new sky, or `start {outcome.seed}` to fly this one again.\n"
 }
 
 fn coordinates(position: Position) -> Text { "{position.x},{position.y}" }
