@@ -10,7 +10,7 @@ pub type Name = Text
 pub type Command = join(contest: Name, pilot: Name) | act(Action) | help | quit
 
 // What a player can do once they're in a contest.
-pub type Action = start(seed: Int?) | order(Order) | drop | look
+pub type Action = start(seed: Int?) | order(Order) | drop | look | notebook
 
 pub const help = """
   Commands:
@@ -21,6 +21,7 @@ pub const help = """
     vent               sink one layer at once
     drop               drop a marker within 3 squares of a target; it takes no turn
     look               show this turn again
+    notebook           show all that you know about the winds
     help, quit
 
   """
@@ -37,6 +38,7 @@ pub fn parse(line: [u8]) -> Command fails Refusal {
     ["vent"] => :act(:order(:vent))
     ["drop"] => :act(:drop)
     ["look"] => :act(:look)
+    ["notebook"] => :act(:notebook)
     ["help"] => :help
     ["quit"] => :quit
     else => fail Refusal.unknown_command

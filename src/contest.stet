@@ -46,6 +46,7 @@ pub fn Contest.act(edit self, name: Name, action: Action) fails Refusal {
     :order(order) => @give_order(name, order)
     :drop => @drop_marker(name)
     :look => @tell(name, report.turn(@view(name)))
+    :notebook => @tell(name, report.notebook(@view(name).own.notebook))
   }
 }
 

@@ -177,6 +177,14 @@ test "a flight lands when the last marker is down, and can be flown again" with 
     expect transcript.cut_text("== Landed ==\n").1 == """
        ann           A 70   B 40   C 40   150 points
        bob           A 70   B 40   C 40   150 points
+      The true winds:
+       layer     north-west  north-east  south-west  south-east
+       6 high    NE3         N3          E2          SE3
+       5 high    SE2         SE3         SE3         NW2
+       4 middle  E2          E2          W1          E2
+       3 middle  NW2         NE1         S1          W1
+       2 low     W1          SW1         SW1         S1
+       1 low     S1          S1          N1          N1
       The win is shared by ann, bob.
       Say `start` for a new sky, or `start 2` to fly this one again.
 
@@ -196,5 +204,27 @@ test "nobody waits for a pilot whose markers are all down" with scenarios {
     expect say("ann", "look").ends_with("Your markers are all down. Enjoy the view.\n")
     transcript = follow("hold ".repeat(14), ["bob"])
     expect transcript.contains("== Turn 24 of 24 ==") and transcript.contains("\nann wins!\n")
+  })
+}
+
+test "a notebook fills from a pilot's own layer, and from watching rivals" with scenarios {
+  with_server(() => {
+    launch("dawn", ["ann", "bob", "cat"], 2)
+    for pilot in ["bob", "cat"] { _ = say(pilot, "vent") }
+    expect say("ann", "hold").contains("Winds here: 1:SW1?  2:SW1?  [3:S1]  4:?  5:?  6:?\n")
+
+    _ = say("bob", "hold")
+    _ = say("cat", "vent")
+    expect say("ann", "hold").contains("Winds here: 1:SW1/N1  2:SW1/N1  [3:S1]  4:?  5:?  6:?\n")
+    expect say("bob", "look").contains("Winds here: 1:N1  [2:SW1]  3:S1  4:?  5:?  6:?\n")
+    expect say("ann", "notebook").starts_with("""
+       layer     north-west  north-east  south-west  south-east
+       6 high    ?           ?           ?           ?
+       5 high    ?           ?           ?           ?
+       4 middle  ?           ?           ?           ?
+       3 middle  ?           ?           S1          ?
+       2 low     ?           ?           SW1/N1      ?
+       1 low     ?           ?           SW1/N1      ?
+      """)
   })
 }

@@ -2,8 +2,10 @@
 import ./balloon { Order }
 import ./course { Target, points_at }
 import ./flight { Outcome, View, turn_count }
-import ./land { Offset, Position }
+import ./land { Offset, Position, Region }
+import ./notebook { Entry, Notebook }
 import ./pilot { Appearance, Mark }
+import ./sky { Layer, band_of, top_layer }
 
 // Where things stand for one pilot, and what they can do next.
 pub fn turn(view: View) -> Text {
@@ -11,6 +13,7 @@ pub fn turn(view: View) -> Text {
     "\n== Turn {view.turns_flown + 1} of {turn_count} ==",
     pilot_table(view.pilots),
     own_balloon(view),
+    winds_here(view),
     targets(view),
     prompt(view),
   ]
@@ -34,6 +37,51 @@ fn own_balloon(view: View) -> Text {
   lift = if balloon.is_rising { ", rising to {balloon.lifted_layer()} this turn" } else { "" }
   fuel = balloon.fuel.with_noun("burn", "burns")
   "You're over the {balloon.position.region().label} in layer {balloon.layer}{lift}, with {fuel} left."
+}
+
+// The notebook's page for the region that the pilot is over, with their own layer in brackets.
+fn winds_here(view: View) -> Text {
+  balloon = view.own.balloon
+  cells = List.filled_by(top_layer, index => {
+    layer = index + 1
+    cell = "{layer}:{entry_label(view.own.notebook.entry(balloon.position.region(), layer))}"
+    if layer == balloon.layer { "[{cell}]" } else { cell }
+  })
+
+  "Winds here: {cells.join("  ")}"
+}
+
+fn entry_label(entry: Entry) -> Text {
+  match entry {
+    :known(wind) => wind.label()
+    :either(first, second) => "{first.label()}/{second.label()}"
+    :hint(wind) => "{wind.label()}?"
+    :unknown => "?"
+  }
+}
+
+pub fn notebook(book: Notebook) -> Text {
+  wind_table((region, layer) => entry_label(book.entry(region, layer))) + """
+    NE2 blows 2 squares a turn toward the north-east. N1/E1 is one of those two.
+    N1? means that N1 blows in this band, but maybe in its other layer.
+
+    """
+}
+
+// A row for each layer, from the top down, and a column for each region.
+fn wind_table(label: fn(Region, Layer) -> Text) -> Text {
+  var text = table_row("layer", Region.all.map(region => "{region.label}"))
+  for layer in reverse 1..top_layer + 1 {
+    cells = Region.all.map(region => label(region, layer))
+    text.add(table_row("{layer} {band_of(layer).name}", cells))
+  }
+
+  text
+}
+
+fn table_row(heading: Str, cells: [Text]) -> Text {
+  row = " {heading.pad_end(10)}{cells.map(cell => cell.pad_end(12)).join("")}"
+  "{row.trim_end()}\n"
 }
 
 fn targets(view: View) -> Text {
@@ -89,6 +137,8 @@ pub fn landing(outcome: Outcome) -> Text {
     text.add(" {pilot.name.pad_end(12)}  {marks.join("  ")}  {pilot.score} points\n")
   }
 
+  text.add("The true winds:\n")
+  text.add(wind_table((region, layer) => outcome.sky.wind(region, layer).label()))
   text.add(match outcome.winners() {
     [] => "Nobody scored, so the wind wins.\n"
     [winner] => "{winner.name} wins!\n"
