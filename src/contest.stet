@@ -1,6 +1,7 @@
 // One contest: the players in it, their flight if they're in the air, and the text that each has
 // yet to be sent.
 import ./balloon { Order }
+import ./chart
 import ./command { Action, Name }
 import ./flight { Flight, View }
 import ./refusal { Refusal }
@@ -59,7 +60,7 @@ fn Contest.start(edit self, name: Name, chosen_seed: Int?) fails Refusal {
   seed = chosen_seed else Random.below(Int.max_value())
   @flight = Flight(seed, @members.map(member => member.name))
   sky = if chosen_seed is none { "an unknown sky" } else { "a sky of their choice, seed {seed}" }
-  @tell_everyone("{name} launched the balloons into {sky}.\n")
+  @tell_everyone("{name} launched the balloons into {sky}.\n{chart.legend}")
   @begin_turn()
 }
 

@@ -189,7 +189,9 @@ test "a flight lands when the last marker is down, and can be flown again" with 
       Say `start` for a new sky, or `start 2` to fly this one again.
 
       """
-    expect say("bob", "start 2").contains("a sky of their choice, seed 2.\n\n== Turn 1 of 24 ==")
+    expect say("bob", "start 2")
+      .starts_with("bob launched the balloons into a sky of their choice, seed 2.\n")
+    expect receive("ann").contains("== Turn 1 of 24 ==")
   })
 }
 
@@ -226,5 +228,54 @@ test "a notebook fills from a pilot's own layer, and from watching rivals" with 
        2 low     ?           ?           SW1/N1      ?
        1 low     ?           ?           SW1/N1      ?
       """)
+  })
+}
+
+test "a turn shows the map, the rivals and the pilot's own instruments" with scenarios {
+  with_server(() => {
+    launch("dawn", ["ann", "bob", "cat", "dan"], 2)
+    for _ in 0..2 {
+      for (pilot, order) in [("bob", "vent"), ("cat", "vent"), ("dan", "hold"), ("ann", "burn")] {
+        _ = say(pilot, order)
+      }
+    }
+
+    expect say("ann", "look") == """
+
+      == Turn 3 of 24 ==
+         +-------------------------------+-------------------------------+
+      19 |                               |                               |
+      18 |                 . . . . . . . |                               |
+      17 |                 . . . . . . . |   . . . . . . .               |
+      16 |                 . . . . . . . |   . . . . . . .               |
+      15 |                 . . . C . . . |   . . . . . . .               |
+      14 |                 . . . . . . . |   . . . B . . .               |
+      13 |                 . . . . . . . |   . . . . . . .               |
+      12 |                 . . . . . . . |   . . . . . . .               |
+      11 |                               |   . . . . . . .               |
+      10 |                               |                               |
+         +-------------------------------+-------------------------------+
+       9 |                               |                               |
+       8 |                               |           . . . . . . .       |
+       7 |                               |           . . . . . . .       |
+       6 |                               |           . . . . . . .       |
+       5 |                               |           . . . A . . .       |
+       4 |       *                       |           . . . . . . .       |
+       3 |       @                       |           . . . . . . .       |
+       2 |         4                     |           . . . . . . .       |
+       1 |                               |                               |
+       0 |                               |                               |
+         +-------------------------------+-------------------------------+
+           0         5         10          15        20        25
+       1 ann           3,3    middle  drifted W1   0 points
+       2 bob           3,4    low     drifted N1   0 points
+       3 cat           3,4    low     drifted N1   0 points
+       4 dan           4,2    middle  drifted S1   0 points
+      You're over the south-west in layer 4, rising to 5 this turn, with 8 burns left.
+      Winds here: 1:SW1/N1  2:SW1/N1  3:S1  [4:W1]  5:?  6:?
+      Targets: A 2 north, 10 west; B 9 south, 14 west; C 8 south, 8 east.
+      Your order? (burn, hold)
+
+      """
   })
 }

@@ -1,5 +1,6 @@
 // What players read. It never sees a Flight, so it can't give away a flight's secrets.
 import ./balloon { Order }
+import ./chart
 import ./course { Target, points_at }
 import ./flight { Outcome, View, turn_count }
 import ./land { Offset, Position, Region }
@@ -11,6 +12,7 @@ import ./sky { Layer, band_of, top_layer }
 pub fn turn(view: View) -> Text {
   lines: List<Text> = [
     "\n== Turn {view.turns_flown + 1} of {turn_count} ==",
+    chart.draw(view),
     pilot_table(view.pilots),
     own_balloon(view),
     winds_here(view),
