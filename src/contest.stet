@@ -39,6 +39,8 @@ pub fn Contest.join(edit self, name: Name) fails Refusal {
 pub fn Contest.leave(edit self, name: Name) {
   @members.retain(member => member.name != name)
   @tell_everyone("{name} left. {@roll_call()}\n")
+  if edit @flight is some(flight) { flight.leave(name) }
+  @end_turn_if_ready()
 }
 
 pub fn Contest.act(edit self, name: Name, action: Action) fails Refusal {

@@ -46,10 +46,13 @@ pub fn Flight.drop_marker(edit self, name: Name) -> Mark fails Refusal {
   @pilots[@index_of(name)].drop_marker(@course)
 }
 
-// For the landing: each pilot who is in reach of a target that they haven't marked drops there.
+pub fn Flight.leave(edit self, name: Name) { @pilots[@index_of(name)].leave() }
+
+// For the landing: each remaining pilot drops a marker, if it would score.
 pub fn Flight.drop_last_markers(edit self) -> List<Mark> {
   var marks = List<Mark>()
   for edit pilot in @pilots {
+    if pilot.has_left { continue }
     marks.push(pilot.drop_marker(@course) catch _ { continue })
   }
 

@@ -81,7 +81,9 @@ test "the landing drops the markers that can still score" {
   var flight = Flight(1, names)
   flight.place(0, :a, 0)
   flight.place(1, :c, 2)
+  flight.place(2, :c, 0)
   _ = flight.drop_marker("ann")
+  flight.leave("cat")
   expect flight.drop_last_markers() == [Mark { pilot: "bob", target: :c, distance: 2, points: 40 }]
   expect flight.view("cat").pilots.map(pilot => pilot.score) == [100, 40, 0]
 }

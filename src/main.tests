@@ -204,6 +204,7 @@ test "nobody waits for a pilot whose markers are all down" with scenarios {
     }
 
     expect say("ann", "look").ends_with("Your markers are all down. Enjoy the view.\n")
+    expect say("ann", "vent") == "error: your markers are all down, so you only drift along\n"
     transcript = follow("hold ".repeat(14), ["bob"])
     expect transcript.contains("== Turn 24 of 24 ==") and transcript.contains("\nann wins!\n")
   })
@@ -277,5 +278,31 @@ test "a turn shows the map, the rivals and the pilot's own instruments" with sce
       Your order? (burn, hold)
 
       """
+  })
+}
+
+test "nobody waits for a pilot who leaves, and the last to leave ends the contest" with scenarios {
+  with_server(() => {
+    launch("dawn", ["ann", "bob"], 2)
+    _ = say("ann", "hold")
+    close("bob")
+    expect receive("ann")
+      .contains(" 2 bob           4,3    middle  drifted S1   0 points  (left)\n")
+    expect say("ann", "hold").contains("== Turn 3 of 24 ==")
+
+    close("ann")
+    expect say("cat", "join dawn cat").ends_with("cat joined. Pilots: cat.\n")
+  })
+}
+
+test "a pilot who leaves as the others order costs them no turn" with scenarios {
+  with_server(() => {
+    pilots = ["ann", "bob", "cat"]
+    launch("dawn", pilots, 2)
+    _ = simulate(
+      only: [],
+      () => tasks.map(pilots, pilot => say(pilot, if pilot == "cat" { "quit" } else { "vent" })),
+    )
+    expect say("ann", "look").contains("== Turn 2 of 24 ==")
   })
 }

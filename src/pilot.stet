@@ -14,6 +14,7 @@ pub type Pilot {
   pub readonly order: Order? = none,             // for this turn
   pub readonly last_drift: Wind? = none,         // the wind that carried them last turn
   pub readonly marks: [Points?; 3] = [none; 3],  // what their marker scored at each target
+  pub readonly has_left: Bool = false,
 }
   claim if @order is some(order) { @balloon.obstacle_to(order) is none }
 
@@ -32,9 +33,10 @@ fn felt_by(balloon: Balloon, sky: Sky) -> Clue {
 
 pub fn Pilot.give_order(edit self, order: Order) fails Refusal {
   // An order that has been accepted is final.
-  claim succeeds == (old @order is none and @balloon.obstacle_to(order) is none)
+  claim succeeds == ((old self).is_choosing() and @balloon.obstacle_to(order) is none)
   claim self == if succeeds { Pilot { ..old self, order } } else { old self }
 
+  if not @is_competing() { fail Refusal.markers_down }
   if @order is not none { fail Refusal.already_ordered }
   if @balloon.obstacle_to(order) is some(obstacle) { fail obstacle }
   @order = order
@@ -77,8 +79,11 @@ pub spec fn keeps_marks(before: Pilot, after: Pilot) -> Bool {
   every i in 0..3 { before.marks[i] is none or after.marks[i] == before.marks[i] }
 }
 
-// A pilot with no markers left only drifts along, and nobody waits for them.
-pub fn Pilot.is_competing(self) -> Bool { @marks.any(mark => mark is none) }
+// Their points stand, and so does an order that they've given.
+pub fn Pilot.leave(edit self) { @has_left = true }
+
+// A pilot who has left, or has dropped every marker, only drifts along. Nobody waits for them.
+pub fn Pilot.is_competing(self) -> Bool { not @has_left and @marks.any(mark => mark is none) }
 
 pub fn Pilot.is_choosing(self) -> Bool { @is_competing() and @order is none }
 
@@ -123,6 +128,7 @@ pub data Appearance {
   band: Band,
   last_drift: Wind?,
   is_choosing: Bool,
+  has_left: Bool,
   marks: [Points?; 3],
   score: Int,
 }
@@ -134,6 +140,7 @@ pub fn Pilot.appearance(self) -> Appearance {
     band: band_of(@balloon.layer),
     last_drift: @last_drift,
     is_choosing: @is_choosing(),
+    has_left: @has_left,
     marks: @marks,
     score: @score(),
   }
@@ -143,6 +150,6 @@ pub fn Pilot.appearance(self) -> Appearance {
 pub proof fn secrets_dont_show(a: Pilot, b: Pilot) {
   require a.name == b.name, a.balloon.position == b.balloon.position, a.last_drift == b.last_drift
   require (a.balloon.layer + 1) / 2 == (b.balloon.layer + 1) / 2
-  require (a.order is none) == (b.order is none), a.marks == b.marks
+  require (a.order is none) == (b.order is none), a.marks == b.marks, a.has_left == b.has_left
   claim a.appearance() == b.appearance()
 }

@@ -12,6 +12,7 @@ pub table Refusal   | message: Str {
   in_flight         | "that contest is in the air; wait for it to land"
   not_in_flight     | "the balloons haven't launched; say `start` when everyone is here"
   already_ordered   | "you've given your order for this turn, and it's final"
+  markers_down      | "your markers are all down, so you only drift along"
   no_fuel           | "you're out of fuel"
   ceiling           | "you can't go above layer 6"
   floor             | "you can't go below layer 1"

@@ -29,6 +29,7 @@ fn pilot_table(pilots: [Appearance]) -> Text {
     drift = if pilot.last_drift is some(wind) { "drifted {wind.label()}" } else { "launching" }
     " {index + 1} {pilot.name.pad_end(12)}  {coordinates(pilot.position).pad_end(5)}"
       + "  {pilot.band.name.pad_end(6)}  {drift.pad_end(11)}  {pilot.score} points"
+      + if pilot.has_left { "  (left)" } else { "" }
   })
 
   rows.join("\n")
