@@ -22,9 +22,14 @@ fn Outbox.add(edit self, text: Str) {
 
 data Member { name: Name, outbox: Outbox = Outbox {} }
 
-pub type Contest { members: List<Member> = [], flight: Flight? = none }
+pub type Contest {
+  turn_time: Duration,
+  members: List<Member> = [],
+  flight: Flight? = none,
+  deadline: MonotonicTime? = none,  // for the orders of the flight's current turn
+}
 
-pub fn Contest.new() -> Contest { Contest {} }
+pub fn Contest.new(turn_time: Duration) -> Contest { Contest { turn_time } }
 
 pub fn Contest.is_empty(self) -> Bool { @members.is_empty() }
 
@@ -63,6 +68,7 @@ fn Contest.start(edit self, name: Name, chosen_seed: Int?) fails Refusal {
   @flight = Flight(seed, @members.map(member => member.name))
   sky = if chosen_seed is none { "an unknown sky" } else { "a sky of their choice, seed {seed}" }
   @tell_everyone("{name} launched the balloons into {sky}.\n{chart.legend}")
+  @tell_everyone("You have {@turn_time} for each order, or else you hold.\n")
   @begin_turn()
 }
 
@@ -90,7 +96,18 @@ fn Contest.end_turn_if_ready(edit self) {
   if flight.is_over() { @land() } else if flight.has_all_orders() { @end_turn() }
 }
 
+pub fn Contest.is_overdue(self, now: MonotonicTime) -> Bool {
+  @deadline is some(deadline) and now >= deadline
+}
+
+pub fn Contest.end_turn_if_overdue(edit self, now: MonotonicTime) {
+  if not @is_overdue(now) { return }
+  @tell_everyone("Time's up. Anyone who hasn't chosen holds.\n")
+  @end_turn()
+}
+
 fn Contest.begin_turn(edit self) {
+  @deadline = Clock.monotonic() + @turn_time
   flight = @flight else panic("a turn is part of a flight")
   for edit member in @members { member.outbox.add(report.turn(flight.view(member.name))) }
 }
@@ -103,6 +120,7 @@ fn Contest.end_turn(edit self) {
 
 // The members stay together, and can start again.
 fn Contest.land(edit self) {
+  @deadline = none
   var flight = @flight.take() else panic("only a flight can land")
   for mark in flight.drop_last_markers() { @tell_everyone(report.mark(mark)) }
   @tell_everyone(report.landing(flight.outcome() else panic("a flight lands when it's over")))
@@ -131,7 +149,7 @@ fn Contest.index_of(self, name: Name) -> Size {
 }
 
 test "a player who doesn't read is cut off, and the others aren't" {
-  var contest = Contest()
+  var contest = Contest(60s)
   contest.join("ann")
   contest.join("bob")
   for _ in 0..100 { contest.tell("ann", "x".repeat(1000)) }

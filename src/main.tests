@@ -306,3 +306,29 @@ test "a pilot who leaves as the others order costs them no turn" with scenarios 
     expect say("ann", "look").contains("== Turn 2 of 24 ==")
   })
 }
+
+test "a silent pilot holds when time is up, and each turn gets the whole time" with scenarios {
+  with_server(() => {
+    launch("dawn", ["ann", "bob"], 2)
+    wait(30s)
+    _ = follow("hold", ["ann", "bob"])
+    expect say("ann", "vent") == "You chose to vent.\n"
+    wait(58s)
+    expect receive("ann") == ""
+
+    wait(2s)
+    expect receive("ann").starts_with("Time's up. Anyone who hasn't chosen holds.\n\n== Turn 3 of")
+    expect say("ann", "look").contains(" in layer 2,") and receive("bob").contains(" in layer 3,")
+  })
+}
+
+test "a flight lands by itself if everyone is silent, and then the clock stops" with scenarios {
+  scenarios.run(main, settings: ["--listen", "127.0.0.1:8090", "--turn-time", "2s"], () => {
+    launch("dawn", ["ann", "bob"], 2)
+    wait(60s)
+    transcript = receive("ann")
+    expect transcript.count("Time's up.") == 24 and transcript.count("== Landed ==") == 1
+    wait(10s)
+    expect receive("ann") == ""
+  })
+}

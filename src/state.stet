@@ -7,15 +7,18 @@ import ./contest { Contest, Outbox }
 import ./refusal { Refusal }
 
 const max_contests = 1_000
+const deadline_check_interval = 200ms
 const contest_changed = tasks.Notify.new()
 
 pub shared port Shared = SharedState<State>
 
-pub type State { contests: Table<Name, Contest> = Table() }
+pub type State { turn_time: Duration, contests: Table<Name, Contest> = Table() }
 
 fn State.visit_tables(edit self, edit visitor: Visitor) { @contests.visit(edit visitor) }
 
-pub fn new() -> SharedState<State> { shared_state.new(State {}, State.visit_tables) }
+pub fn new(turn_time: Duration) -> SharedState<State> {
+  shared_state.new(State { turn_time }, State.visit_tables)
+}
 
 // A player's place in a contest. However their connection ends, dropping this gives the place up.
 pub unique type Seat { contest: Name, pub readonly pilot: Name } cleanup leave(contest, pilot)
@@ -26,7 +29,7 @@ pub fn join(contest: Name, pilot: Name) -> Seat fails Refusal {
       fail Refusal.too_many_contests
     }
 
-    state.contests.get_or_insert(contest, Contest()).join(pilot)
+    state.contests.get_or_insert(contest, Contest(state.turn_time)).join(pilot)
     tx.wake_all(changes_to(contest))
   })
 
@@ -38,6 +41,30 @@ fn leave(name: Name, pilot: Name) {
     edit contest = state.contests.get_to_edit(name) else return
     contest.leave(pilot)
     if contest.is_empty() { state.contests.remove(name) }
+    tx.wake_all(changes_to(name))
+  })
+}
+
+// Runs until the server stops. A panic in one contest doesn't hold up the others.
+pub fn end_overdue_turns() {
+  while tasks.sleep(deadline_check_interval) is :woke {
+    now = Clock.monotonic()
+    overdue = shared_state.read(
+      Shared,
+      state => state.contests.keys_where((_, contest) => contest.is_overdue(now)),
+    )
+    for name in overdue {
+      tasks.isolated(() => end_turn_if_overdue(name)) catch stop {
+        Log.line("couldn't end a turn in contest {name}: {stop}")
+      }
+    }
+  }
+}
+
+fn end_turn_if_overdue(name: Name) {
+  shared_state.change(Shared, (state, tx) => {
+    edit contest = state.contests.get_to_edit(name) else return
+    contest.end_turn_if_overdue(Clock.monotonic())
     tx.wake_all(changes_to(name))
   })
 }
