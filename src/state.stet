@@ -6,12 +6,13 @@ import ./command { Action, Name }
 import ./contest { Contest, Outbox }
 import ./refusal { Refusal }
 
-const max_contests = 1_000
 const deadline_check_interval = 200ms
 const contest_changed = tasks.Notify.new()
 
 pub shared port Shared = SharedState<State>
 
+// A contest lasts only while someone is connected to it, so the listener's limits bound their
+// number.
 pub type State { turn_time: Duration, contests: Table<Name, Contest> = Table() }
 
 fn State.visit_tables(edit self, edit visitor: Visitor) { @contests.visit(edit visitor) }
@@ -25,10 +26,6 @@ pub unique type Seat { contest: Name, pub readonly pilot: Name } cleanup leave(c
 
 pub fn join(contest: Name, pilot: Name) -> Seat fails Refusal {
   shared_state.change(Shared, (state, tx) => {
-    if state.contests.size() >= max_contests and not state.contests.has(contest) {
-      fail Refusal.too_many_contests
-    }
-
     state.contests.get_or_insert(contest, Contest(state.turn_time)).join(pilot)
     tx.wake_all(changes_to(contest))
   })
