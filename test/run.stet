@@ -1,0 +1,73 @@
+// Flies many full contests at once on the built server, over real sockets.
+// Tests of behavior and races are in src/main.tests.
+import exec
+import net
+import settings
+import tasks
+import server/listener
+
+const contest_count = 100
+
+unique type Player { socket: net.Conn, connection: listener.Connection }
+
+fn Player.new(port: net.Port) -> Player {
+  socket = net.connect("127.0.0.1", port)
+  connection = listener.wrap_outgoing(socket.id(), 60s)
+  Player { socket, connection }
+}
+
+fn Player.say(edit self, line: Str) {
+  @connection.send("{line}\n")
+  @connection.flush()
+}
+
+fn Player.read_until(edit self, prefix: Str) {
+  loop {
+    line = @connection.read_line(1_000)
+    if line.starts_with(prefix) { return }
+    if line.starts_with("error") or line.starts_with("Time's up") { panic("{line.utf8_lossy()}") }
+  }
+}
+
+fn gather(port: net.Port, contest: Int) -> List<Player> {
+  var players = List<Player>()
+  for pilot in 0..8 {
+    var player = Player(port)
+    player.say("join c{contest} p{pilot}")
+    player.read_until("p{pilot} joined.")
+    players.push(player)
+  }
+
+  players
+}
+
+// The pilots climb and sink out of step with one another, on eight burns each.
+fn fly(edit players: List<Player>) {
+  orders = ["burn", "hold", "vent"]
+  players[0].say("start")
+  for turn in 0..24 {
+    for index in 0..players.size {
+      players[index].read_until("== Turn {turn + 1} of 24 ==")
+      players[index].say(if turn < index { "hold" } else { orders[(turn - index) % 3] })
+    }
+  }
+
+  for edit player in players { player.read_until("== Landed ==") }
+}
+
+fn main() {
+  program = Env.get("PROGRAM") else panic("PROGRAM isn't set")
+  port = settings.port("PORT") else panic("PORT isn't set")
+  command = exec.any_program(program, ["--listen", "127.0.0.1:{port}"])
+  :started(server) = exec.start(command, exec.Start { output: :pipe, error: :inherit })
+    else panic("the server didn't start")
+  if Exec.stream(server, :output)?.next() is none { panic("the server didn't start") }
+
+  var contests = List<List<Player>>()
+  for contest in 0..contest_count { contests.push(gather(port, contest)) }
+
+  tasks.each(edit contests, (_, players) => fly(edit players))
+
+  if exec.stop(server, :term, 10s) is not :exited(0) { panic("the server didn't stop cleanly") }
+  contests[0][0].read_until("The server is shutting down.")
+}
