@@ -20,6 +20,8 @@ pub type Flight {
 }
   // Every clue in every notebook is true.
   claim every pilot in @pilots { pilot.notebook.is_true_of(@sky) }
+  // The winds and the targets stay as they were at the launch.
+  claim every method { @sky == old @sky and @course == old @course }
   // Nothing changes a marker's points once it's dropped.
   claim every method {
     @pilots.size == (old @pilots).size
@@ -39,6 +41,11 @@ fn Flight.index_of(self, name: Name) -> Size {
 }
 
 pub fn Flight.give_order(edit self, name: Name, order: Order) fails Refusal {
+  // No balloon moves yet, and no order that's been given is changed.
+  claim every i, was in old @pilots {
+    @pilots[i].balloon == was.balloon and (was.order is none or @pilots[i].order == was.order)
+  }
+
   @pilots[@index_of(name)].give_order(order)
 }
 
@@ -53,7 +60,7 @@ pub fn Flight.drop_last_markers(edit self) -> List<Mark> {
   var marks = List<Mark>()
   for edit pilot in @pilots {
     if pilot.has_left { continue }
-    marks.push(pilot.drop_marker(@course) catch _ { continue })
+    marks.push(pilot.drop_marker(@course) catch Refusal(_) { continue })
   }
 
   marks
@@ -70,6 +77,12 @@ pub fn Flight.fly_turn(edit self) {
   claim @pilots.size == (old @pilots).size and @turns_flown == old @turns_flown + 1
   claim every i in 0..@pilots.size {
     @pilots[i].balloon == (old @pilots)[i].next_balloon(old @sky)
+  }
+
+  // A balloon climbs now if, and only if, it burned last turn. A new burn is kept for the next.
+  claim every i, was in old @pilots {
+    (@pilots[i].balloon.layer == was.balloon.layer + 1) == was.balloon.is_rising
+      and @pilots[i].balloon.is_rising == (was.order == :burn)
   }
 
   // Balloons that drift in the same layer, from the same region, move by the same amount.
