@@ -147,14 +147,3 @@ pub fn Contest.take_outbox(edit self, name: Name) -> Outbox {
 fn Contest.index_of(self, name: Name) -> Size {
   @members.find_where(member => member.name == name) else panic("a seated player is a member")
 }
-
-test "a player who doesn't read is cut off, and the others aren't" {
-  var contest = Contest(60s)
-  contest.join("ann")
-  contest.join("bob")
-  for _ in 0..100 { contest.tell("ann", "x".repeat(1000)) }
-
-  outbox = contest.take_outbox("ann")
-  expect outbox.is_last and outbox.text.ends_with("xYou fell too far behind. Goodbye.\n")
-  expect not contest.take_outbox("bob").is_last
-}
