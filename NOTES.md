@@ -13,3 +13,17 @@
 4. Rivals never see my order, my fuel, my notebook or my exact layer.
 5. I score each target at most once, a nearer marker never scores less, and my points are never taken away.
 6. A rival who goes silent or leaves can't stall my contest.
+
+## Other rules that a player would notice
+- Commands and names ignore case. A name is 1 to 12 letters, digits, `-` or `_`, and is unique within its contest.
+- There are no accounts. Anyone who knows a contest's name may join it, unless it's full or in the air.
+- Nothing is saved. A contest ends when its last player leaves, or when the server stops.
+- A random seed is secret until the landing, which also shows the true winds. A chosen seed is announced at the launch, since whoever chose it may know the winds.
+- Rivals are told that a pilot has chosen, and where a marker fell and what it scored, as soon as it happens.
+- An order that can't be carried out is refused, and the pilot chooses again. So is a drop that would score nothing.
+- An order counts for the turn in which it arrives, even if it was typed for one whose time has just run out.
+- A pilot who has left, or has dropped every marker, drifts on where rivals can watch. An order that they'd already given stands, and after that they hold. Their points stand too, and can win.
+- A pilot who disconnects can't rejoin that flight. The others fly on, even if only one is left.
+- A flight lands after turn 24, or sooner if no remaining pilot has a marker left. At the landing, each remaining pilot drops a marker automatically if it would score.
+- Top scorers share the win, and nobody wins with no points. The players stay together afterward, and can `start` again.
+- A connection is closed for a line over 256 bytes, for falling 64 KB behind in reading, or after ten minutes of silence before joining or in the middle of a line.
