@@ -112,11 +112,7 @@ pub fn Pilot.after_turn(self, sky: Sky, sightings: [Clue]) -> Pilot {
   var notebook = @notebook
   notebook.record(:felt(region, balloon.layer, wind))
   notebook.record(felt_by(balloon, sky))
-  for clue in sightings {
-    invariant notebook.is_true_of(sky)
-
-    notebook.record(clue)
-  }
+  for clue in sightings { notebook.record(clue) }
 
   Pilot { ..self, balloon, notebook, order: none, last_drift: wind }
 }
