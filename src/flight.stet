@@ -27,6 +27,12 @@ pub type Flight {
     @pilots.size == (old @pilots).size
       and every i in 0..@pilots.size { keeps_marks((old @pilots)[i], @pilots[i]) }
   }
+  // Between turns no balloon moves, and nothing takes back an order that's been accepted.
+  claim every method except [fly_turn] {
+    @turns_flown == old @turns_flown and every i, was in old @pilots {
+      @pilots[i].balloon == was.balloon and (was.order is none or @pilots[i].order == was.order)
+    }
+  }
 
 // Everyone launches from the same square and layer, so that no place in the list is luckier.
 pub fn Flight.new(seed: Int, names: [Name]) -> Flight {
@@ -37,14 +43,18 @@ pub fn Flight.new(seed: Int, names: [Name]) -> Flight {
 }
 
 fn Flight.index_of(self, name: Name) -> Size {
+  claim result < @pilots.size and @pilots[result].name == name
+
   @pilots.find_where(pilot => pilot.name == name) else panic("only a flight's pilots play in it")
 }
 
 pub fn Flight.give_order(edit self, name: Name, order: Order) fails Refusal {
-  // No balloon moves yet, and no order that's been given is changed.
-  claim every i, was in old @pilots {
-    @pilots[i].balloon == was.balloon and (was.order is none or @pilots[i].order == was.order)
-  }
+  // An order that can be carried out is accepted, and is kept for that pilot alone.
+  spec at = old @index_of(name)
+  spec was = (old @pilots)[at]
+  claim succeeds == (was.is_choosing() and was.balloon.obstacle_to(order) is none)
+  claim if succeeds { @pilots[at].has_only_ordered(was, order) } else { self == old self }
+  claim @pilots == (old @pilots).with_item_at(at, @pilots[at])
 
   @pilots[@index_of(name)].give_order(order)
 }
@@ -53,7 +63,12 @@ pub fn Flight.drop_marker(edit self, name: Name) -> Mark fails Refusal {
   @pilots[@index_of(name)].drop_marker(@course)
 }
 
-pub fn Flight.leave(edit self, name: Name) { @pilots[@index_of(name)].leave() }
+pub fn Flight.leave(edit self, name: Name) {
+  spec at = old @index_of(name)
+  claim @pilots == (old @pilots).with_item_at(at, (old @pilots)[at].after_leaving())
+
+  @pilots[@index_of(name)].leave()
+}
 
 // For the landing: each remaining pilot drops a marker, if it would score.
 pub fn Flight.drop_last_markers(edit self) -> List<Mark> {

@@ -295,6 +295,26 @@ test "nobody waits for a pilot who leaves, and the last to leave ends the contes
   })
 }
 
+test "a pilot can't take an order back by leaving" with scenarios {
+  with_server(() => {
+    launch("dawn", ["ann", "bob", "cat"], 2)
+    for (pilot, order) in [("bob", "burn"), ("cat", "vent")] {
+      _ = say(pilot, order)
+      close(pilot)
+    }
+
+    // Here layer 2 blows SW1, layer 3 blows S1 and layer 4 blows W1.
+    expect say("ann", "hold").contains("""
+       2 bob           4,3    middle  drifted S1   0 points  (left)
+       3 cat           3,3    low     drifted SW1  0 points  (left)
+      """)
+    expect say("ann", "hold").contains("""
+       2 bob           3,3    middle  drifted W1   0 points  (left)
+       3 cat           2,2    low     drifted SW1  0 points  (left)
+      """)
+  })
+}
+
 test "a pilot who leaves as the others order costs them no turn" with scenarios {
   with_server(() => {
     pilots = ["ann", "bob", "cat"]

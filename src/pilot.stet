@@ -42,6 +42,10 @@ pub fn Pilot.give_order(edit self, order: Order) fails Refusal {
   @order = order
 }
 
+pub spec fn Pilot.has_only_ordered(self, was: Pilot, order: Order) -> Bool {
+  @order == order and Pilot { ..self, order: none } == was
+}
+
 pub fn Pilot.has_marked(self, target: Target) -> Bool { @marks[Int(target)] is not none }
 
 pub fn Pilot.score(self) -> Int { @marks.sum(mark => mark else 0) }
@@ -80,7 +84,13 @@ pub spec fn keeps_marks(before: Pilot, after: Pilot) -> Bool {
 }
 
 // Their points stand, and so does an order that they've given.
-pub fn Pilot.leave(edit self) { @has_left = true }
+pub fn Pilot.leave(edit self) {
+  claim self == (old self).after_leaving()
+
+  @has_left = true
+}
+
+pub spec fn Pilot.after_leaving(self) -> Pilot { Pilot { ..self, has_left: true } }
 
 // A pilot who has left, or has dropped every marker, only drifts along. Nobody waits for them.
 pub fn Pilot.is_competing(self) -> Bool { not @has_left and @marks.any(mark => mark is none) }
