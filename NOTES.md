@@ -13,6 +13,7 @@
 4. Rivals never see my order, my fuel, my notebook or my exact layer.
 5. I score each target at most once, a nearer marker never scores less, and my points are never taken away.
 6. A rival who goes silent or leaves can't stall my contest.
+7. I feel only the wind at my own height. Until the landing, all else that I learn of the winds comes from the drifts that everyone sees.
 
 ## Other rules that a player would notice
 - Commands and names ignore case. A name is 1 to 12 letters, digits, `-` or `_`, and is unique within its contest.

@@ -1,11 +1,12 @@
 // One game, from launch to landing. The sky and the pilots are private to this module, so the rest
 // of the server knows only what's in a View, until the flight is over.
 import random
-import ./balloon { Order }
+import ./balloon { Balloon, Order }
 import ./command { Name }
 import ./course { Course }
 import ./land { Offset, Region }
-import ./pilot { Appearance, Mark, Pilot, keeps_marks }
+import ./notebook { Clue, feeling }
+import ./pilot { Appearance, Mark, Pilot, has_felt, keeps_marks, sighting }
 import ./refusal { Refusal }
 import ./sky { Sky, top_layer }
 
@@ -27,15 +28,25 @@ pub type Flight {
     @pilots.size == (old @pilots).size
       and every i in 0..@pilots.size { keeps_marks((old @pilots)[i], @pilots[i]) }
   }
-  // Between turns no balloon moves, and nothing takes back an order that's been accepted.
+  // Between turns no balloon moves, no notebook changes, and no accepted order is taken back.
   claim every method except [fly_turn] {
     @turns_flown == old @turns_flown and every i, was in old @pilots {
-      @pilots[i].balloon == was.balloon and (was.order is none or @pilots[i].order == was.order)
+      @pilots[i].balloon == was.balloon
+        and @pilots[i].notebook == was.notebook
+        and (was.order is none or @pilots[i].order == was.order)
     }
   }
 
 // Everyone launches from the same square and layer, so that no place in the list is luckier.
 pub fn Flight.new(seed: Int, names: [Name]) -> Flight {
+  claim result.turns_flown == 0 and result.pilots.map(pilot => pilot.name) == names
+  claim every pilot in result.pilots {
+    pilot.balloon == Balloon(result.course.launch)
+      and pilot.is_choosing()
+      and pilot.score() == 0
+      and pilot.notebook.clues == [feeling(result.sky, result.course.launch.region(), 3)]
+  }
+
   var rng = random.new(seed)
   sky = Sky.generate(edit rng)
   course = Course.generate(edit rng)
@@ -108,6 +119,20 @@ pub fn Flight.fly_turn(edit self) {
             == (old @pilots)[j].balloon.position.region() {
         movement((old @pilots)[i], @pilots[i]) == movement((old @pilots)[j], @pilots[j])
       }
+    }
+  }
+
+  // The drift that's reported for a balloon is the one that it made.
+  claim every i, was in old @pilots { @pilots[i].last_drift?.drift() == movement(was, @pilots[i]) }
+
+  // A notebook keeps its clues, and gains just what its pilot felt and the drifts that all could
+  // see.
+  claim every i, was in old @pilots {
+    every clue: Clue {
+      @pilots[i].notebook.clues.has(clue)
+        == (was.notebook.clues.has(clue)
+          or has_felt(was, @pilots[i], @sky, clue)
+          or any j, rival in old @pilots { clue == sighting(rival, @pilots[j].balloon, @sky) })
     }
   }
 

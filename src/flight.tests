@@ -99,3 +99,23 @@ test "the top scorers share the win, and nobody wins with nothing" {
   outcome = flight.outcome() else panic("the flight is over")
   expect outcome.winners().map(pilot => pilot.name) == ["ann", "cat"]
 }
+
+test "a pilot who stays in one layer feels no other, wherever a rival flies" (seed: Int) {
+  (route, layer) = each(
+    ("vent vent", 1),
+    ("vent", 2),
+    ("hold", 3),
+    ("burn hold", 4),
+    ("burn burn hold", 5),
+    ("burn burn burn hold", 6),
+  )
+  var flight = Flight(seed, names[..2])
+  for word in route.words() {
+    flight.fly([:hold, Order.from_name(word) else panic("a route has only orders")])
+  }
+
+  expect flight.view("bob").own.balloon.layer == layer
+  for clue in flight.view("ann").own.notebook.clues {
+    if clue is :felt(_, height, _) { expect height == 3 }
+  }
+}

@@ -14,6 +14,11 @@ pub spec fn is_true(clue: Clue, sky: Sky) -> Bool {
   }
 }
 
+// The clue that a pilot gets from being in that layer.
+pub spec fn feeling(sky: Sky, region: Region, layer: Layer) -> Clue {
+  :felt(region, layer, sky.wind(region, layer))
+}
+
 // What a notebook says about one layer of one region.
 pub type Entry =
   | known(Wind)

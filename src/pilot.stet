@@ -3,7 +3,7 @@ import ./balloon { Balloon, Order }
 import ./command { Name }
 import ./course { Course, Points, Target, points_at, reach }
 import ./land { Position }
-import ./notebook { Clue, Notebook, is_true }
+import ./notebook { Clue, Notebook, feeling, is_true }
 import ./refusal { Refusal }
 import ./sky { Band, Sky, Wind, band_of }
 
@@ -20,6 +20,8 @@ pub type Pilot {
 
 pub fn Pilot.launch(name: Name, position: Position, sky: Sky) -> Pilot {
   claim result.notebook.is_true_of(sky)
+  claim result == Pilot { name, balloon: Balloon(position), notebook: result.notebook }
+  claim result.notebook.clues == [feeling(sky, position.region(), result.balloon.layer)]
 
   var pilot = Pilot { name, balloon: Balloon(position) }
   pilot.notebook.record(felt_by(pilot.balloon, sky))
@@ -103,10 +105,17 @@ pub fn Pilot.next_balloon(self, sky: Sky) -> Balloon { @balloon.after_turn(@orde
 // What everyone learns by watching this pilot's coming drift.
 pub fn Pilot.next_sighting(self, sky: Sky) -> Clue {
   claim is_true(result, sky)
+  claim result == sighting(self, @next_balloon(sky), sky)
 
   region = @balloon.position.region()
   layer = @next_balloon(sky).layer
   :seen(region, band_of(layer), sky.wind(region, layer))
+}
+
+// Watching a drift shows its wind and its band, and never its layer.
+pub spec fn sighting(before: Pilot, after: Balloon, sky: Sky) -> Clue {
+  region = before.balloon.position.region()
+  :seen(region, band_of(after.layer), sky.wind(region, after.layer))
 }
 
 // The pilot one turn later. They've felt the wind that carried them, and the one where they arrive.
@@ -114,6 +123,12 @@ pub fn Pilot.after_turn(self, sky: Sky, sightings: [Clue]) -> Pilot {
   proved require @notebook.is_true_of(sky), every clue in sightings { is_true(clue, sky) }
   claim result.notebook.is_true_of(sky)
   claim result.balloon == @next_balloon(sky) and result.order is none and result.marks == @marks
+  claim result.name == @name and result.has_left == @has_left
+  claim result.last_drift == sky.wind(@balloon.position.region(), result.balloon.layer)
+  claim every clue: Clue {
+    result.notebook.clues.has(clue)
+      == (@notebook.clues.has(clue) or has_felt(self, result, sky, clue) or sightings.has(clue))
+  }
 
   balloon = @next_balloon(sky)
   region = @balloon.position.region()
@@ -125,6 +140,12 @@ pub fn Pilot.after_turn(self, sky: Sky, sightings: [Clue]) -> Pilot {
   for clue in sightings { notebook.record(clue) }
 
   Pilot { ..self, balloon, notebook, order: none, last_drift: wind }
+}
+
+// In a turn, a pilot feels only their own layer: where the drift began, and where it ended.
+pub spec fn has_felt(before: Pilot, after: Pilot, sky: Sky, clue: Clue) -> Bool {
+  clue == feeling(sky, before.balloon.position.region(), after.balloon.layer)
+    or clue == feeling(sky, after.balloon.position.region(), after.balloon.layer)
 }
 
 // All that rivals are told about a pilot.
