@@ -1,12 +1,14 @@
 // One game, from launch to landing. The sky and the pilots are private to this module, so the rest
 // of the server knows only what's in a View, until the flight is over.
+part flight_secrecy
+
 import random
 import ./balloon { Balloon, Order }
 import ./command { Name }
 import ./course { Course }
 import ./land { Offset, Region }
 import ./notebook { Clue, feeling }
-import ./pilot { Appearance, Mark, Pilot, has_felt, keeps_marks, sighting }
+import ./pilot { Appearance, Mark, Pilot, feelings, keeps_marks, sighting }
 import ./refusal { Refusal }
 import ./sky { Sky, top_layer }
 
@@ -131,7 +133,7 @@ pub fn Flight.fly_turn(edit self) {
     every clue: Clue {
       @pilots[i].notebook.clues.has(clue)
         == (was.notebook.clues.has(clue)
-          or has_felt(was, @pilots[i], @sky, clue)
+          or feelings(was, @pilots[i], @sky).has(clue)
           or any j, rival in old @pilots { clue == sighting(rival, @pilots[j].balloon, @sky) })
     }
   }

@@ -48,6 +48,13 @@ pub fn Notebook.record(edit self, clue: Clue) {
   if not @clues.has(clue) { @clues.push(clue) }
 }
 
+// The clues after these have been recorded, in order.
+pub spec fn recorded(clues: [Clue], new: [Clue]) -> [Clue] {
+  last = new.last() else return clues
+  earlier = recorded(clues, new[..new.size - 1])
+  if earlier.has(last) { earlier } else { earlier + [last] }
+}
+
 pub fn Notebook.entry(self, region: Region, layer: Layer) -> Entry {
   // It never rules out the wind of any sky that fits the clues.
   claim every sky: Sky {

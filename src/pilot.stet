@@ -3,7 +3,7 @@ import ./balloon { Balloon, Order }
 import ./command { Name }
 import ./course { Course, Points, Target, points_at, reach }
 import ./land { Position }
-import ./notebook { Clue, Notebook, feeling, is_true }
+import ./notebook { Clue, Notebook, feeling, is_true, recorded }
 import ./refusal { Refusal }
 import ./sky { Band, Sky, Wind, band_of }
 
@@ -127,8 +127,12 @@ pub fn Pilot.after_turn(self, sky: Sky, sightings: [Clue]) -> Pilot {
   claim result.last_drift == sky.wind(@balloon.position.region(), result.balloon.layer)
   claim every clue: Clue {
     result.notebook.clues.has(clue)
-      == (@notebook.clues.has(clue) or has_felt(self, result, sky, clue) or sightings.has(clue))
+      == (@notebook.clues.has(clue) or feelings(self, result, sky).has(clue) or sightings.has(clue))
   }
+
+  // The order of the clues shows in a notebook's entries, so it mustn't depend on a secret either.
+  claim result.notebook.clues
+    == recorded(recorded(@notebook.clues, feelings(self, result, sky)), sightings)
 
   balloon = @next_balloon(sky)
   region = @balloon.position.region()
@@ -137,15 +141,22 @@ pub fn Pilot.after_turn(self, sky: Sky, sightings: [Clue]) -> Pilot {
   var notebook = @notebook
   notebook.record(:felt(region, balloon.layer, wind))
   notebook.record(felt_by(balloon, sky))
-  for clue in sightings { notebook.record(clue) }
+  spec felt = notebook.clues
+  for at, clue in sightings {
+    invariant notebook.clues == recorded(felt, sightings[..at])
+
+    notebook.record(clue)
+  }
 
   Pilot { ..self, balloon, notebook, order: none, last_drift: wind }
 }
 
 // In a turn, a pilot feels only their own layer: where the drift began, and where it ended.
-pub spec fn has_felt(before: Pilot, after: Pilot, sky: Sky, clue: Clue) -> Bool {
-  clue == feeling(sky, before.balloon.position.region(), after.balloon.layer)
-    or clue == feeling(sky, after.balloon.position.region(), after.balloon.layer)
+pub spec fn feelings(before: Pilot, after: Pilot, sky: Sky) -> [Clue] {
+  [
+    feeling(sky, before.balloon.position.region(), after.balloon.layer),
+    feeling(sky, after.balloon.position.region(), after.balloon.layer),
+  ]
 }
 
 // All that rivals are told about a pilot.

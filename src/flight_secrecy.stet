@@ -1,0 +1,163 @@
+// Proves that a flight keeps its secrets. Nothing calls this code.
+//
+// Take two flights that differ only in what's hidden from one pilot, the viewer: the seed, the
+// winds, and each rival's order, fuel, notebook, coming lift and layer within a band. They give the
+// viewer the same view and the same answers. After any step they still differ only in what's
+// hidden, as long as the drifts that the viewer watches and the winds that they feel are the same.
+part of flight
+
+pub spec fn Flight.looks_like(self, other: Flight, viewer: Name) -> Bool {
+  @turns_flown == other.turns_flown
+    and @course == other.course
+    and @pilots.size == other.pilots.size
+    and every i in 0..@pilots.size {
+      look_alike(@pilots[i], other.pilots[i])
+        and if @pilots[i].name == viewer { @pilots[i] == other.pilots[i] }
+    }
+}
+
+// This lists what's public. It doesn't use Appearance, or a secret that's added there would count.
+spec fn look_alike(a: Pilot, b: Pilot) -> Bool {
+  a.name == b.name
+    and a.balloon.position == b.balloon.position
+    and share_a_band(a.balloon, b.balloon)
+    and a.last_drift == b.last_drift
+    and (a.order is none) == (b.order is none)
+    and a.marks == b.marks
+    and a.has_left == b.has_left
+}
+
+spec fn share_a_band(a: Balloon, b: Balloon) -> Bool { (a.layer + 1) / 2 == (b.layer + 1) / 2 }
+
+pub proof fn a_view_shows_no_secret(a: Flight, b: Flight, viewer: Name) {
+  require a.looks_like(b, viewer)
+  claim if a.view(viewer) returns view_a and b.view(viewer) returns view_b { view_a == view_b }
+  claim a.has_all_orders() == b.has_all_orders() and a.is_over() == b.is_over()
+}
+
+pub proof fn a_launch_shows_only_the_course_and_one_wind(
+  seed_a: Int,
+  seed_b: Int,
+  names: [Name],
+  viewer: Name,
+) {
+  spec a = Flight(seed_a, names)
+  spec b = Flight(seed_b, names)
+  spec region = a.course.launch.region()
+  claim if a.course == b.course and a.sky.wind(region, 3) == b.sky.wind(region, 3) {
+    a.looks_like(b, viewer)
+  }
+}
+
+// A rival's refusal goes to that rival alone, so this is about any two orders that are accepted.
+pub fn a_rivals_order_shows_no_secret(
+  edit a: Flight,
+  edit b: Flight,
+  viewer: Name,
+  rival: Name,
+  order_a: Order,
+  order_b: Order,
+) -> ProofOnly<Bool> fails nothing {
+  proved require a.looks_like(b, viewer), rival != viewer
+  claim result
+
+  a.give_order(rival, order_a) catch Refusal(_) { return proof_only(true) }
+  b.give_order(rival, order_b) catch Refusal(_) { return proof_only(true) }
+  proof_only(a.looks_like(b, viewer))
+}
+
+pub fn an_own_order_shows_no_secret(
+  edit a: Flight,
+  edit b: Flight,
+  viewer: Name,
+  order: Order,
+) -> ProofOnly<Bool> fails nothing {
+  proved require a.looks_like(b, viewer)
+  claim result
+
+  refusal_a = a.refusal_of(viewer, order)
+  refusal_b = b.refusal_of(viewer, order)
+  proof_only(refusal_a == refusal_b and a.looks_like(b, viewer))
+}
+
+fn Flight.refusal_of(edit self, name: Name, order: Order) -> Refusal? {
+  @give_order(name, order) catch Refusal(refusal) { return refusal }
+  none
+}
+
+type DropReply = dropped(Mark) | refused(Refusal)
+
+pub fn a_drop_shows_no_secret(
+  edit a: Flight,
+  edit b: Flight,
+  viewer: Name,
+  dropper: Name,
+) -> ProofOnly<Bool> fails nothing {
+  proved require a.looks_like(b, viewer)
+  claim result
+
+  reply_a = a.reply_to_drop(dropper)
+  reply_b = b.reply_to_drop(dropper)
+  proof_only(reply_a == reply_b and a.looks_like(b, viewer))
+}
+
+fn Flight.reply_to_drop(edit self, name: Name) -> DropReply {
+  :dropped(@drop_marker(name) catch Refusal(refusal) { return :refused(refusal) })
+}
+
+pub fn leaving_shows_no_secret(
+  edit a: Flight,
+  edit b: Flight,
+  viewer: Name,
+  leaver: Name,
+) -> ProofOnly<Bool> fails nothing {
+  proved require a.looks_like(b, viewer)
+  claim result
+
+  a.leave(leaver)
+  b.leave(leaver)
+  proof_only(a.looks_like(b, viewer))
+}
+
+// What a turn is meant to show: the band and the wind of each drift, and the wind that the viewer
+// feels on arriving.
+pub spec fn Flight.drifts_like(self, other: Flight, viewer: Name) -> Bool {
+  @pilots.size == other.pilots.size and every i in 0..@pilots.size {
+    a = @pilots[i].next_balloon(@sky)
+    b = other.pilots[i].next_balloon(other.sky)
+    from = @pilots[i].balloon.position.region()
+    to = a.position.region()
+    share_a_band(a, b)
+      and @sky.wind(from, a.layer) == other.sky.wind(from, b.layer)
+      and if @pilots[i].name == viewer { @sky.wind(to, a.layer) == other.sky.wind(to, b.layer) }
+  }
+}
+
+pub fn a_turn_shows_only_its_drifts(edit a: Flight, edit b: Flight, viewer: Name) -> ProofOnly<Bool>
+    fails nothing {
+  proved require a.looks_like(b, viewer), a.drifts_like(b, viewer)
+  claim result
+
+  spec (was_a, was_b) = (a, b)
+  spec sightings = a.pilots.map(pilot => pilot.next_sighting(a.sky))
+  prove sightings == b.pilots.map(pilot => pilot.next_sighting(b.sky))
+  a.fly_turn()
+  b.fly_turn()
+  prove every i in 0..a.pilots.size { a.pilots[i].balloon.position == b.pilots[i].balloon.position }
+  prove every i in 0..a.pilots.size { look_alike(a.pilots[i], b.pilots[i]) }
+  prove every i in 0..a.pilots.size {
+    if a.pilots[i].name == viewer { a.pilots[i].balloon == b.pilots[i].balloon }
+  }
+
+  prove every i in 0..a.pilots.size {
+    if a.pilots[i].name == viewer {
+      feelings(was_a.pilots[i], a.pilots[i], a.sky) == feelings(was_b.pilots[i], b.pilots[i], b.sky)
+    }
+  }
+
+  prove every i in 0..a.pilots.size {
+    if a.pilots[i].name == viewer { a.pilots[i].notebook.clues == b.pilots[i].notebook.clues }
+  }
+
+  proof_only(a.looks_like(b, viewer))
+}
