@@ -61,6 +61,15 @@ pub fn Contest.act(edit self, name: Name, action: Action) fails Refusal {
 // Whoever knows the seed can know the winds. So a random one is kept secret, and everyone is told
 // about a chosen one.
 fn Contest.start(edit self, name: Name, chosen_seed: Int?) fails Refusal {
+  // Unless a seed was chosen, each flight gets a new one, drawn from too many to search.
+  claim before Flight.new(seed, _) {
+    if chosen_seed is some(chosen) {
+      seed == chosen
+    } else {
+      last Random.below(limit) returned drawn and limit >= 1 << 62 and seed == drawn
+    }
+  }
+
   if @flight is not none { fail Refusal.in_flight }
   if @members.size < min_pilots { fail Refusal.too_few_pilots }
 

@@ -23,8 +23,10 @@ pub type Flight {
 }
   // Every clue in every notebook is true.
   claim every pilot in @pilots { pilot.notebook.is_true_of(@sky) }
-  // The winds and the targets stay as they were at the launch.
-  claim every method { @sky == old @sky and @course == old @course }
+  // The seed, the winds and the targets stay as they were at the launch.
+  claim every method {
+    @seed == old @seed and @sky == old @sky and @course == old @course
+  }
   // Nothing changes a marker's points once it's dropped.
   claim every method {
     @pilots.size == (old @pilots).size
@@ -41,7 +43,9 @@ pub type Flight {
 
 // Everyone launches from the same square and layer, so that no place in the list is luckier.
 pub fn Flight.new(seed: Int, names: [Name]) -> Flight {
-  claim result.turns_flown == 0 and result.pilots.map(pilot => pilot.name) == names
+  claim result.seed == seed
+    and result.turns_flown == 0
+    and result.pilots.map(pilot => pilot.name) == names
   claim every pilot in result.pilots {
     pilot.balloon == Balloon(result.course.launch)
       and pilot.is_choosing()

@@ -119,3 +119,10 @@ test "a pilot who stays in one layer feels no other, wherever a rival flies" (se
     if clue is :felt(_, height, _) { expect height == 3 }
   }
 }
+
+test "every bit of a seed changes the sky, so there's no short list of skies to search" (
+  seed: Int,
+) {
+  sky = Flight(seed, names).sky
+  for bit in 0..63 { expect Flight(seed ^ (1 << bit), names).sky != sky }
+}

@@ -352,3 +352,27 @@ test "a flight lands by itself if everyone is silent, and then the clock stops" 
     expect receive("ann") == ""
   })
 }
+
+// Flies a flight in which everyone is silent, and returns all that ann is told.
+fn drift_to_landing(start: Str) -> Text {
+  transcript = say("ann", start)
+  wait(30s)
+  _ = receive("bob")
+  transcript + receive("ann")
+}
+
+fn after(text: Str, marker: Str) -> Str { text.cut_text(marker).1 else panic("no `{marker}`") }
+
+test "each unknown sky is new, and its seed is secret until the landing" with scenarios {
+  scenarios.run(main, settings: ["--listen", "127.0.0.1:8090", "--turn-time", "1s"], () => {
+    gather("dawn", ["ann", "bob"])
+    var skies = Set<Text>()
+    for _ in 0..2 {
+      transcript = drift_to_landing("start")
+      seed = after(transcript, "for a new sky, or `start ").cut('`').0
+      expect transcript.count(seed) == 1
+      expect skies.add(after(transcript, "The true winds:").cut_text("Say `start`").0)
+      expect after(drift_to_landing("start {seed}"), "\n") == after(transcript, "\n")
+    }
+  })
+}
