@@ -27,6 +27,15 @@ pub proof fn nearer_never_scores_less(near: Size, far: Size) {
 }
 
 pub type Course { pub readonly launch: Position, targets: [Position; 3] }
+  // No square is in reach of two targets, and the launch is in reach of none.
+  claim every square: Position {
+    every i in 0..3 {
+      every j in 0..i {
+        square.distance_to(@targets[i]) > reach or square.distance_to(@targets[j]) > reach
+      }
+    }
+  }
+  claim every target in @targets { @launch.distance_to(target) > reach }
 
 // The launch is in one region, and each of the others has a target.
 pub fn Course.generate(edit rng: random.Rng) -> Course {
@@ -39,6 +48,10 @@ pub fn Course.generate(edit rng: random.Rng) -> Course {
 // The margin keeps all the squares in reach of the spot inside its region, so that no square is in
 // reach of two targets.
 fn spot_in(region: Region, edit rng: random.Rng) -> Position {
+  claim every square: Position {
+    if square.distance_to(result) <= reach { square.region() == region }
+  }
+
   Position {
     x: region.corner.x + rng.between(reach, land.width / 2 - 1 - reach),
     y: region.corner.y + rng.between(reach, land.height / 2 - 1 - reach),
@@ -48,9 +61,8 @@ fn spot_in(region: Region, edit rng: random.Rng) -> Position {
 pub fn Course.position_of(self, target: Target) -> Position { @targets[Int(target)] }
 
 pub fn Course.target_in_reach(self, position: Position) -> Target? {
-  claim if result is some(target) { position.distance_to(@position_of(target)) <= reach }
-  claim if result is none {
-    every target: Target { position.distance_to(@position_of(target)) > reach }
+  claim every target: Target {
+    (result == target) == (position.distance_to(@position_of(target)) <= reach)
   }
 
   Target.all.first_where(target => position.distance_to(@position_of(target)) <= reach)

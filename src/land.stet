@@ -51,8 +51,16 @@ pub fn Position.offset_to(self, other: Position) -> Offset {
 
 // A diagonal step counts as one square, as it does for the wind.
 pub fn Position.distance_to(self, other: Position) -> Size {
+  claim result == max(gap(@x, other.x, width), gap(@y, other.y, height))
+
   offset = @offset_to(other)
   max(offset.east.abs(), offset.north.abs())
+}
+
+// How far apart two squares of a ring are, the shorter way around.
+spec fn gap(a: Int, b: Int, ring_size: Int) -> Int {
+  direct = max(a - b, b - a)
+  min(direct, ring_size - direct)
 }
 
 expect Position { x: 29, y: 0 }.moved(Offset { east: 2, north: -1 }) == Position { x: 1, y: 19 }
