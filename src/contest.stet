@@ -129,6 +129,9 @@ fn Contest.end_turn(edit self) {
 
 // The members stay together, and can start again.
 fn Contest.land(edit self) {
+  // The scores aren't final until every marker that could still score is down.
+  claim before Flight.outcome(landed) { landed.has_no_marker_to_drop() }
+
   @deadline = none
   var flight = @flight.take() else panic("only a flight can land")
   for mark in flight.drop_last_markers() { @tell_everyone(report.mark(mark)) }

@@ -77,6 +77,13 @@ pub fn Flight.give_order(edit self, name: Name, order: Order) fails Refusal {
 }
 
 pub fn Flight.drop_marker(edit self, name: Name) -> Mark fails Refusal {
+  spec at = old @index_of(name)
+  spec was = (old @pilots)[at]
+  claim succeeds == was.can_score(@course)
+  claim if succeeds { was.next_mark(@course) == result } else { self == old self }
+  claim @pilots[at].has_only_dropped(was, @course)
+  claim @pilots == (old @pilots).with_item_at(at, @pilots[at])
+
   @pilots[@index_of(name)].drop_marker(@course)
 }
 
@@ -89,13 +96,29 @@ pub fn Flight.leave(edit self, name: Name) {
 
 // For the landing: each remaining pilot drops a marker, if it would score.
 pub fn Flight.drop_last_markers(edit self) -> List<Mark> {
+  claim @has_no_marker_to_drop()
+  claim result == last_marks(old @pilots, @course)
+  claim every i, was in old @pilots {
+    if was.has_left { @pilots[i] == was } else { @pilots[i].has_only_dropped(was, @course) }
+  }
+
   var marks = List<Mark>()
-  for edit pilot in @pilots {
+  for at, edit pilot in @pilots {
+    invariant marks == last_marks((old @pilots)[..at], @course)
+
     if pilot.has_left { continue }
     marks.push(pilot.drop_marker(@course) catch Refusal(_) { continue })
   }
 
   marks
+}
+
+spec fn last_marks(pilots: [Pilot], course: Course) -> [Mark] {
+  pilots.filter_map(pilot => if pilot.has_left { none } else { pilot.next_mark(course) })
+}
+
+pub spec fn Flight.has_no_marker_to_drop(self) -> Bool {
+  every pilot in @pilots { pilot.has_left or not pilot.can_score(@course) }
 }
 
 pub fn Flight.has_all_orders(self) -> Bool { not @pilots.any(pilot => pilot.is_choosing()) }
@@ -178,6 +201,11 @@ pub data Outcome { seed: Int, sky: Sky, pilots: List<Appearance> }
 
 pub fn Flight.outcome(self) -> Outcome? {
   claim (result is not none) == @is_over()
+  claim if result is some(outcome) {
+    outcome.seed == @seed
+      and outcome.sky == @sky
+      and outcome.pilots == @pilots.map(pilot => pilot.appearance())
+  }
 
   if not @is_over() { return none }
   Outcome { seed: @seed, sky: @sky, pilots: @pilots.map(pilot => pilot.appearance()) }
@@ -185,5 +213,12 @@ pub fn Flight.outcome(self) -> Outcome? {
 
 // Those with the top score share the win, unless nobody scored.
 pub fn Outcome.winners(self) -> List<Appearance> {
+  claim every pilot: Appearance {
+    result.has(pilot)
+      == (@pilots.has(pilot)
+        and pilot.score > 0
+        and not any rival in @pilots { rival.score > pilot.score })
+  }
+
   @pilots.filter(pilot => pilot.score > 0 and @pilots.all(rival => rival.score <= pilot.score))
 }

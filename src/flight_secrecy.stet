@@ -161,3 +161,17 @@ pub fn a_turn_shows_only_its_drifts(edit a: Flight, edit b: Flight, viewer: Name
 
   proof_only(a.looks_like(b, viewer))
 }
+
+// The landing shows the seed and the winds. It still shows none of a rival's secrets.
+pub fn a_landing_shows_only_the_sky(edit a: Flight, edit b: Flight, viewer: Name) -> ProofOnly<Bool>
+    fails nothing {
+  proved require a.looks_like(b, viewer), a.seed == b.seed, a.sky == b.sky
+  claim result
+
+  prove last_marks(a.pilots, a.course) == last_marks(b.pilots, b.course)
+  marks_a = a.drop_last_markers()
+  marks_b = b.drop_last_markers()
+  prove every i in 0..a.pilots.size { a.pilots[i].marks == b.pilots[i].marks }
+  prove a.looks_like(b, viewer)
+  proof_only(marks_a == marks_b and a.outcome() == b.outcome())
+}

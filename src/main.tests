@@ -376,3 +376,28 @@ test "each unknown sky is new, and its seed is secret until the landing" with sc
     }
   })
 }
+
+test "the landing drops a forgotten marker, and it counts toward the win" with scenarios {
+  ends_by_time = each(true, false)
+  with_server(() => {
+    // On seed 3, a balloon that only holds ends three squares from C.
+    launch("dawn", ["ann", "bob", "cat"], 3)
+    close("cat")
+    _ = say("bob", "vent")
+    _ = say("ann", "hold")
+    _ = follow("hold ".repeat(22), ["ann", "bob"])
+    _ = say("ann", "hold")
+    if ends_by_time { wait(61s) } else { _ = say("bob", "hold") }
+
+    transcript = receive("ann")
+    expect transcript.contains("""
+      ann dropped a marker 3 squares from C, for 20 points.
+
+      == Landed ==
+       ann           A -    B -    C 20   20 points
+       bob           A -    B -    C -    0 points
+       cat           A -    B -    C -    0 points
+      """)
+    expect transcript.contains("\nann wins!\n")
+  })
+}

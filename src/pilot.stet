@@ -50,7 +50,11 @@ pub spec fn Pilot.has_only_ordered(self, was: Pilot, order: Order) -> Bool {
 
 pub fn Pilot.has_marked(self, target: Target) -> Bool { @marks[Int(target)] is not none }
 
-pub fn Pilot.score(self) -> Int { @marks.sum(mark => mark else 0) }
+pub fn Pilot.score(self) -> Int {
+  claim result == (@marks[0] else 0) + (@marks[1] else 0) + (@marks[2] else 0)
+
+  @marks.sum(mark => mark else 0)
+}
 
 // A marker that has just been dropped.
 pub data Mark { pilot: Name, target: Target, distance: Size, points: Points }
@@ -67,8 +71,9 @@ pub fn Pilot.drop_marker(edit self, course: Course) -> Mark fails Refusal {
       and @score() == (old self).score() + result.points
   }
 
-  claim succeeds
-    == (course.target_in_reach(@balloon.position) is some(near) and not (old self).has_marked(near))
+  claim succeeds == (old self).can_score(course) and not @can_score(course)
+  claim @has_only_dropped(old self, course)
+  claim if succeeds { (old self).next_mark(course) == result } else { @next_mark(course) is none }
   claim keeps_marks(old self, self)
 
   target = course.target_in_reach(@balloon.position) else fail Refusal.out_of_reach
@@ -78,6 +83,32 @@ pub fn Pilot.drop_marker(edit self, course: Course) -> Mark fails Refusal {
   points = points_at(distance)
   @marks[Int(target)] = points
   Mark { pilot: @name, target, distance, points }
+}
+
+pub spec fn Pilot.can_score(self, course: Course) -> Bool {
+  any target: Target {
+    @marks[Int(target)] is none and @balloon.position.distance_to(course.position_of(target)) <= 3
+  }
+}
+
+// What everyone would be told if the pilot dropped a marker now.
+pub spec fn Pilot.next_mark(self, course: Course) -> Mark? {
+  target = try course.target_in_reach(@balloon.position)
+  if @marks[Int(target)] is not none { return none }
+  distance = @balloon.position.distance_to(course.position_of(target))
+  Mark { pilot: @name, target, distance, points: points_at(distance) }
+}
+
+// The pilot has dropped a marker if it could score, and nothing else about them has changed.
+pub spec fn Pilot.has_only_dropped(self, was: Pilot, course: Course) -> Bool {
+  self == Pilot { ..was, marks: @marks } and every target: Target {
+    distance = @balloon.position.distance_to(course.position_of(target))
+    if was.marks[Int(target)] is none and distance <= 3 {
+      @marks[Int(target)] == points_at(distance)
+    } else {
+      @marks[Int(target)] == was.marks[Int(target)]
+    }
+  }
 }
 
 // Points that have been scored are never changed or taken away.
