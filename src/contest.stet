@@ -28,12 +28,49 @@ pub type Contest {
   flight: Flight? = none,
   deadline: MonotonicTime? = none,  // for the orders of the flight's current turn
 }
+  // There are at most eight members, each with a name of their own.
+  claim @members.size <= 8
+  claim every i in 0..@members.size {
+    every j in 0..i { @members[i].name != @members[j].name }
+  }
+  // Nothing leaves a flight stuck.
+  claim every method {
+    if (old self).is_live() { @is_live() }
+  }
+  // Nothing that a player does gives a turn more time, or less.
+  claim every method except [begin_turn] {
+    if @turns_flown() is not none and @turns_flown() == (old self).turns_flown() {
+      @deadline == old @deadline
+    }
+  }
 
-pub fn Contest.new(turn_time: Duration) -> Contest { Contest { turn_time } }
+// A flight in the air has a deadline and turns to fly, and is waiting for someone who's still here.
+spec fn Contest.is_live(self) -> Bool {
+  @is_in_step() and if @flight is some(flight) { flight.is_waiting() }
+}
+
+// The deadline and the members agree with the flight.
+spec fn Contest.is_in_step(self) -> Bool {
+  flight = @flight else return @deadline is none
+  @deadline is not none and flight.is_flown_by(@names())
+}
+
+spec fn Contest.names(self) -> [Name] { @members.map(member => member.name) }
+
+spec fn Contest.turns_flown(self) -> Int? { @flight?.turns_flown }
+
+pub fn Contest.new(turn_time: Duration) -> Contest {
+  claim result.is_live()
+
+  Contest { turn_time }
+}
 
 pub fn Contest.is_empty(self) -> Bool { @members.is_empty() }
 
 pub fn Contest.join(edit self, name: Name) fails Refusal {
+  claim succeeds == (old @flight is none and not (old @names()).has(name) and old @members.size < 8)
+  claim if succeeds { @names() == old @names() + [name] } else { self == old self }
+
   if @flight is not none { fail Refusal.in_flight }
   if @members.any(member => member.name == name) { fail Refusal.name_taken }
   if @members.size >= max_pilots { fail Refusal.contest_full }
@@ -42,6 +79,8 @@ pub fn Contest.join(edit self, name: Name) fails Refusal {
 }
 
 pub fn Contest.leave(edit self, name: Name) {
+  claim before Flight.fly_turn(flight) { flight.has_all_orders() }
+
   @members.retain(member => member.name != name)
   @tell_everyone("{name} left. {@roll_call()}\n")
   if edit @flight is some(flight) { flight.leave(name) }
@@ -49,6 +88,11 @@ pub fn Contest.leave(edit self, name: Name) {
 }
 
 pub fn Contest.act(edit self, name: Name, action: Action) fails Refusal {
+  claim if fails { self == old self }
+
+  // No player can cut a rival's turn short.
+  claim before Flight.fly_turn(flight) { flight.has_all_orders() }
+
   match action {
     :start(seed) => @start(name, seed)
     :order(order) => @give_order(name, order)
@@ -90,6 +134,7 @@ fn Contest.give_order(edit self, name: Name, order: Order) fails Refusal {
     )
   }
 
+  prove @names() == old @names()
   @end_turn_if_ready()
 }
 
@@ -101,6 +146,9 @@ fn Contest.drop_marker(edit self, name: Name) fails Refusal {
 }
 
 fn Contest.end_turn_if_ready(edit self) {
+  claim if (old self).is_in_step() { @is_live() }
+  claim @names() == old @names()
+
   flight = @flight else return
   if flight.is_over() { @land() } else if flight.has_all_orders() { @end_turn() }
 }
@@ -110,18 +158,32 @@ pub fn Contest.is_overdue(self, now: MonotonicTime) -> Bool {
 }
 
 pub fn Contest.end_turn_if_overdue(edit self, now: MonotonicTime) {
+  // At its deadline a turn is flown, whoever is silent. Until then nothing happens.
+  claim if old @deadline is some(deadline) and now >= deadline {
+    @flight is none or (old @turns_flown() is some(flown) and @turns_flown() == flown + 1)
+  } else {
+    self == old self
+  }
+
   if not @is_overdue(now) { return }
   @tell_everyone("Time's up. Anyone who hasn't chosen holds.\n")
   @end_turn()
 }
 
 fn Contest.begin_turn(edit self) {
+  claim last Clock.monotonic() returned now and @deadline == now + @turn_time
+  claim @deadline is not none and @flight == old @flight and @names() == old @names()
+
   @deadline = Clock.monotonic() + @turn_time
   flight = @flight else panic("a turn is part of a flight")
   for edit member in @members { member.outbox.add(report.turn(flight.view(member.name))) }
 }
 
 fn Contest.end_turn(edit self) {
+  claim if (old self).is_in_step() { @is_live() }
+  claim @flight is none or (old @turns_flown() is some(flown) and @turns_flown() == flown + 1)
+  claim @names() == old @names()
+
   edit flight = @flight else panic("a turn is part of a flight")
   flight.fly_turn()
   if flight.is_over() { @land() } else { @begin_turn() }
@@ -131,6 +193,7 @@ fn Contest.end_turn(edit self) {
 fn Contest.land(edit self) {
   // The scores aren't final until every marker that could still score is down.
   claim before Flight.outcome(landed) { landed.has_no_marker_to_drop() }
+  claim @flight is none and @deadline is none and @names() == old @names()
 
   @deadline = none
   var flight = @flight.take() else panic("only a flight can land")
@@ -147,6 +210,8 @@ fn Contest.roll_call(self) -> Text { "Pilots: {@members.map(member => member.nam
 pub fn Contest.tell(edit self, name: Name, text: Str) { @members[@index_of(name)].outbox.add(text) }
 
 fn Contest.tell_everyone(edit self, text: Str) {
+  claim self == Contest { ..old self, members: @members } and @names() == old @names()
+
   for edit member in @members { member.outbox.add(text) }
 }
 

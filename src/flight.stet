@@ -32,6 +32,12 @@ pub type Flight {
     @pilots.size == (old @pilots).size
       and every i in 0..@pilots.size { keeps_marks((old @pilots)[i], @pilots[i]) }
   }
+  // The pilots keep their places, and one who has left stays gone.
+  claim every method {
+    every i, was in old @pilots {
+      @pilots[i].name == was.name and if was.has_left { @pilots[i].has_left }
+    }
+  }
   // Between turns no balloon moves, no notebook changes, and no accepted order is taken back.
   claim every method except [fly_turn] {
     @turns_flown == old @turns_flown and every i, was in old @pilots {
@@ -43,6 +49,7 @@ pub type Flight {
 
 // Everyone launches from the same square and layer, so that no place in the list is luckier.
 pub fn Flight.new(seed: Int, names: [Name]) -> Flight {
+  claim if names.size > 0 { result.is_waiting() }
   claim result.seed == seed
     and result.turns_flown == 0
     and result.pilots.map(pilot => pilot.name) == names
@@ -56,7 +63,11 @@ pub fn Flight.new(seed: Int, names: [Name]) -> Flight {
   var rng = random.new(seed)
   sky = Sky.generate(edit rng)
   course = Course.generate(edit rng)
-  Flight { seed, sky, course, pilots: names.map(name => Pilot.launch(name, course.launch, sky)) }
+  pilots = names.map(name => Pilot.launch(name, course.launch, sky))
+
+  // This names the pilot who's awaited, which spares the prover a long search.
+  prove if names.size > 0 { pilots[0].is_choosing() and pilots[0].marks[0] is none }
+  Flight { seed, sky, course, pilots }
 }
 
 fn Flight.index_of(self, name: Name) -> Size {
@@ -121,15 +132,41 @@ pub spec fn Flight.has_no_marker_to_drop(self) -> Bool {
   every pilot in @pilots { pilot.has_left or not pilot.can_score(@course) }
 }
 
-pub fn Flight.has_all_orders(self) -> Bool { not @pilots.any(pilot => pilot.is_choosing()) }
+// Each pilot has a name of their own, and all but these have left.
+pub spec fn Flight.is_flown_by(self, names: [Name]) -> Bool {
+  every i, pilot in @pilots {
+    (pilot.has_left or names.has(pilot.name)) and every j in 0..i { @pilots[j].name != pilot.name }
+  }
+}
+
+// There's a turn to fly, and a pilot who has yet to choose an order for it.
+pub spec fn Flight.is_waiting(self) -> Bool {
+  @turns_flown < turn_count and any pilot in @pilots {
+    pilot.order is none and not pilot.has_left and pilot.marks.has(none)
+  }
+}
+
+pub fn Flight.has_all_orders(self) -> Bool {
+  claim result == every pilot in @pilots {
+    pilot.order is not none or pilot.has_left or not pilot.marks.has(none)
+  }
+
+  not @pilots.any(pilot => pilot.is_choosing())
+}
 
 pub fn Flight.is_over(self) -> Bool {
+  claim result
+    == (@turns_flown >= 24
+      or every pilot in @pilots { pilot.has_left or not pilot.marks.has(none) })
+
   @turns_flown >= turn_count or not @pilots.any(pilot => pilot.is_competing())
 }
 
 // Carries out everyone's order at once.
 pub fn Flight.fly_turn(edit self) {
   claim @pilots.size == (old @pilots).size and @turns_flown == old @turns_flown + 1
+  claim @is_over() or @is_waiting()
+  claim every pilot in @pilots { pilot.order is none }
   claim every i in 0..@pilots.size {
     @pilots[i].balloon == (old @pilots)[i].next_balloon(old @sky)
   }
