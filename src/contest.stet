@@ -1,5 +1,7 @@
 // One contest: the players in it, their flight if they're in the air, and the text that each has
 // yet to be sent.
+part contest_terms
+
 import ./balloon { Order }
 import ./chart
 import ./command { Action, Name }
@@ -44,21 +46,6 @@ pub type Contest {
     }
   }
 
-// A flight in the air has a deadline and turns to fly, and is waiting for someone who's still here.
-spec fn Contest.is_live(self) -> Bool {
-  @is_in_step() and if @flight is some(flight) { flight.is_waiting() }
-}
-
-// The deadline and the members agree with the flight.
-spec fn Contest.is_in_step(self) -> Bool {
-  flight = @flight else return @deadline is none
-  @deadline is not none and flight.is_flown_by(@names())
-}
-
-spec fn Contest.names(self) -> [Name] { @members.map(member => member.name) }
-
-spec fn Contest.turns_flown(self) -> Int? { @flight?.turns_flown }
-
 pub fn Contest.new(turn_time: Duration) -> Contest {
   claim result.is_live()
 
@@ -89,6 +76,27 @@ pub fn Contest.leave(edit self, name: Name) {
 
 pub fn Contest.act(edit self, name: Name, action: Action) fails Refusal {
   claim if fails { self == old self }
+
+  // A player is shown their own view, and nobody else is told anything.
+  claim if succeeds and action is :look | :notebook and old @flight is some(flight) {
+    every i, was in old @members {
+      @members[i]
+        == if was.name != name {
+          was
+        } else if action == :look {
+          was.told(report.turn(flight.view(name)))
+        } else {
+          was.told(report.notebook(flight.view(name).own.notebook))
+        }
+    }
+  }
+
+  // An order tells rivals that the pilot has chosen, and not what.
+  claim if succeeds and action is :order(_) {
+    every i, was in old @members {
+      if was.name != name { @has_told(old self, i, "{name} has chosen.\n") }
+    }
+  }
 
   // No player can cut a rival's turn short.
   claim before Flight.fly_turn(flight) { flight.has_all_orders() }
@@ -126,19 +134,30 @@ fn Contest.start(edit self, name: Name, chosen_seed: Int?) fails Refusal {
 }
 
 fn Contest.give_order(edit self, name: Name, order: Order) fails Refusal {
-  edit flight = @flight else fail Refusal.not_in_flight
-  flight.give_order(name, order)
-  for edit member in @members {
-    member.outbox.add(
-      if member.name == name { "You chose to {order.name}.\n" } else { "{name} has chosen.\n" }
-    )
+  claim if succeeds {
+    every i, was in old @members {
+      if was.name != name { @has_told(old self, i, "{name} has chosen.\n") }
+    }
   }
 
-  prove @names() == old @names()
+  edit flight = @flight else fail Refusal.not_in_flight
+  flight.give_order(name, order)
+  @tell_apart(name, own: "You chose to {order.name}.\n", rivals: "{name} has chosen.\n")
+  prove every i, was in old @members {
+    if was.name != name { @members[i] == was.told("{name} has chosen.\n") }
+  }
+
+  prove @turns_flown() == old @turns_flown()
   @end_turn_if_ready()
 }
 
 fn Contest.drop_marker(edit self, name: Name) fails Refusal {
+  claim if succeeds {
+    last Flight.drop_marker(_, dropper) returned mark
+      and dropper == name
+      and every i in 0..@members.size { @has_told(old self, i, report.mark(mark)) }
+  }
+
   edit flight = @flight else fail Refusal.not_in_flight
   mark = flight.drop_marker(name)
   @tell_everyone(report.mark(mark))
@@ -148,6 +167,13 @@ fn Contest.drop_marker(edit self, name: Name) fails Refusal {
 fn Contest.end_turn_if_ready(edit self) {
   claim if (old self).is_in_step() { @is_live() }
   claim @names() == old @names()
+  claim if @flight is some(flight) {
+    if @turns_flown() == old @turns_flown() {
+      self == old self
+    } else {
+      every i, was in old @members { @members[i].is_shown(flight, was) }
+    }
+  }
 
   flight = @flight else return
   if flight.is_over() { @land() } else if flight.has_all_orders() { @end_turn() }
@@ -173,6 +199,8 @@ pub fn Contest.end_turn_if_overdue(edit self, now: MonotonicTime) {
 fn Contest.begin_turn(edit self) {
   claim last Clock.monotonic() returned now and @deadline == now + @turn_time
   claim @deadline is not none and @flight == old @flight and @names() == old @names()
+  claim @flight is some(flight)
+    and every i, was in old @members { @members[i].is_shown(flight, was) }
 
   @deadline = Clock.monotonic() + @turn_time
   flight = @flight else panic("a turn is part of a flight")
@@ -211,8 +239,20 @@ pub fn Contest.tell(edit self, name: Name, text: Str) { @members[@index_of(name)
 
 fn Contest.tell_everyone(edit self, text: Str) {
   claim self == Contest { ..old self, members: @members } and @names() == old @names()
+  claim every i, was in old @members { @members[i] == was.told(text) }
 
   for edit member in @members { member.outbox.add(text) }
+}
+
+fn Contest.tell_apart(edit self, name: Name, own: Str, rivals: Str) {
+  claim self == Contest { ..old self, members: @members } and @names() == old @names()
+  claim every i, was in old @members {
+    @members[i] == was.told(if was.name == name { own } else { rivals })
+  }
+
+  for edit member in @members {
+    member.outbox.add(if member.name == name { own } else { rivals })
+  }
 }
 
 pub fn Contest.has_output(self, name: Name) -> Bool { @members[@index_of(name)].outbox.text != "" }
