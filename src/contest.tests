@@ -37,6 +37,7 @@ test "whatever players do, a turn waits only for someone who's there, and the fl
   seed: Int,
   events: List<Event>,
 ) {
+  set_time_limit(120s)  // The claims about each outbox are checked at every call.
   var contest = Contest(60s)
   for player in Player.all { contest.apply(:joins(player)) }
   contest.act("ann", :start(seed))

@@ -38,7 +38,7 @@ test "players hear who joins and leaves their own contest" with scenarios {
     close("bob")
     expect receive("ann") == "bob left. Pilots: ann.\n"
     expect receive("cat") == ""
-    expect write_bytes("ann", "quit\n", 1s).is_closed()
+    for name in ["ann", "not joined"] { expect write_bytes(name, "quit\n", 1s).is_closed() }
   })
 }
 
@@ -399,5 +399,103 @@ test "the landing drops a forgotten marker, and it counts toward the win" with s
        cat           A -    B -    C -    0 points
       """)
     expect transcript.contains("\nann wins!\n")
+  })
+}
+
+test "a line can be 256 bytes and no more, and can arrive around a notice" with scenarios {
+  with_server(() => {
+    launch("dawn", ["ann", "bob", "cat"], 2)
+    expect send("ann", "\n  \nbu") == ""
+    _ = say("bob", "hold")
+    expect say("ann", "rn") == "bob has chosen.\nYou chose to burn.\n"
+    expect say("ann", "help".pad_end(256)).starts_with("Commands:\n")
+    expect say("ann", "help".pad_end(257)) == "That line is too long. Goodbye.\n"
+  })
+}
+
+test "a player who stops in the middle of a line is dropped, even while notices arrive"
+    with scenarios {
+  with_server(() => {
+    gather("dawn", ["ann", "bob"])
+    _ = send("bob", "sta")
+    wait(9m)
+    gather("dawn", ["cat"])
+    expect receive("ann") == "cat joined. Pilots: ann, bob, cat.\n"
+    wait(2m)
+    expect receive("ann") == "bob left. Pilots: ann, cat.\n"
+  })
+}
+
+test "a rival who stops reading doesn't hold up the flight, and is cut off" with scenarios {
+  with_server(() => {
+    launch("dawn", ["ann", "bob"], 2)
+    _ = write_bytes("bob", "hold\n" + "look\n".repeat(200), 0s)
+    expect say("ann", "hold").contains("== Turn 2 of 24 ==")
+    wait(65s)
+    expect receive("ann").contains("bob left. Pilots: ann.\n")
+  })
+}
+
+test "a player who falls 64 KB behind is told so, and loses their seat" with scenarios {
+  scenarios.run(main, settings: ["--listen", "127.0.0.1:8090", "--turn-time", "1s"], () => {
+    launch("dawn", ["ann", "bob"], 2)
+
+    // The looks fill bob's socket, and then two flights' turns overflow his outbox.
+    _ = write_bytes("bob", "look\n".repeat(40), 0s)
+    for _ in 0..2 {
+      wait(27s)
+      _ = say("ann", "start")
+    }
+
+    expect receive("bob").ends_with("You fell too far behind. Goodbye.\n")
+    expect receive("ann").contains("bob left. Pilots: ann.\n")
+  })
+}
+
+test "a rival who keeps talking doesn't put the deadline off" with scenarios {
+  with_server(() => {
+    launch("dawn", ["ann", "bob"], 2)
+    _ = say("ann", "hold")
+    for line in ["look", "notebook", "drop", "start", "help", "join dawn bob"] {
+      wait(9s)
+      _ = say("bob", line)
+    }
+
+    expect receive("ann") == ""
+    wait(6s)
+    expect receive("ann").starts_with("Time's up.")
+  })
+}
+
+test "a burn that races the deadline is carried out exactly once" with scenarios {
+  delay = each(0..8)
+  scenarios.run(main, settings: ["--listen", "127.0.0.1:8090", "--turn-time", "2s"], () => {
+    launch("dawn", ["ann", "bob", "cat"], 2)
+    wait(1s + 100ms * delay)
+    replies = simulate(only: [], () => tasks.map(["ann", "bob"], pilot => say(pilot, "burn")))
+    wait(8s)
+    for index, pilot in ["ann", "bob"] {
+      transcript = replies[index] + receive(pilot)
+      expect transcript.count("You chose to burn.") == 1 and transcript.count("rising to") == 1
+      expect after(transcript, "rising to 4").contains("in layer 4, with 9 burns left.")
+    }
+  })
+}
+
+test "contests don't hear each other, and each keeps its own time" with scenarios {
+  with_server(() => {
+    launch("dawn", ["ann", "bob"], 2)
+    wait(30s)
+    expect say("other ann", "join dusk ann").ends_with("ann joined. Pilots: ann.\n")
+    gather("dusk", ["cat"])
+    _ = say("other ann", "start 3")
+    _ = say("other ann", "vent")
+    expect receive("ann") == "" and say("ann", "burn") == "You chose to burn.\n"
+
+    _ = receive("cat")
+    wait(31s)
+    expect receive("ann").starts_with("Time's up.") and receive("cat") == ""
+    wait(30s)
+    expect receive("cat").starts_with("Time's up.")
   })
 }
