@@ -23,6 +23,10 @@ pub type Flight {
 }
   // Every clue in every notebook is true.
   claim every pilot in @pilots { pilot.notebook.is_true_of(@sky) }
+  // Each pilot has felt the wind where they are.
+  claim every pilot in @pilots {
+    pilot.notebook.clues.has(feeling(@sky, pilot.balloon.position.region(), pilot.balloon.layer))
+  }
   // The seed, the winds and the targets stay as they were at the launch.
   claim every method {
     @seed == old @seed and @sky == old @sky and @course == old @course
@@ -215,7 +219,7 @@ spec fn movement(before: Pilot, after: Pilot) -> Offset {
 pub data View { turns_flown: Size, course: Course, own: Pilot, pilots: List<Appearance> }
 
 pub fn Flight.view(self, name: Name) -> View {
-  claim result.own.name == name
+  claim result.own.name == name and @pilots.has(result.own)
   claim result.pilots == @pilots.map(pilot => pilot.appearance())
 
   // The notebook that a pilot is shown never rules out the true wind.
@@ -224,6 +228,10 @@ pub fn Flight.view(self, name: Name) -> View {
       result.own.notebook.entry(region, layer).allows(@sky.wind(region, layer))
     }
   }
+
+  // And it has the wind at their own height.
+  claim result.own.notebook.entry(result.own.balloon.position.region(), result.own.balloon.layer)
+    == :known(@sky.wind(result.own.balloon.position.region(), result.own.balloon.layer))
 
   View {
     turns_flown: @turns_flown,

@@ -96,8 +96,15 @@ pub fn a_drop_shows_no_secret(
   proved require a.looks_like(b, viewer)
   claim result
 
+  // The same pilot drops in both.
+  prove a.pilots.find_where(pilot => pilot.name == dropper)
+    == b.pilots.find_where(pilot => pilot.name == dropper)
   reply_a = a.reply_to_drop(dropper)
   reply_b = b.reply_to_drop(dropper)
+
+  // These steps make the proof quicker and steadier.
+  prove reply_a == reply_b
+  prove every i in 0..a.pilots.size { a.pilots[i].marks == b.pilots[i].marks }
   proof_only(reply_a == reply_b and a.looks_like(b, viewer))
 }
 

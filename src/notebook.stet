@@ -61,6 +61,11 @@ pub fn Notebook.entry(self, region: Region, layer: Layer) -> Entry {
     if @is_true_of(sky) { result.allows(sky.wind(region, layer)) }
   }
 
+  // A wind that the pilot has felt is known.
+  claim every wind: Wind {
+    if @clues.has(:felt(region, layer, wind)) { result is :known(_) }
+  }
+
   if @felt_wind(region, layer) is some(wind) { return :known(wind) }
 
   band = band_of(layer)
@@ -77,6 +82,9 @@ pub fn Notebook.entry(self, region: Region, layer: Layer) -> Entry {
 
 fn Notebook.felt_wind(self, region: Region, layer: Layer) -> Wind? {
   claim if result is some(wind) { @clues.has(:felt(region, layer, wind)) }
+  claim every wind: Wind {
+    if @clues.has(:felt(region, layer, wind)) { result is not none }
+  }
 
   for clue in @clues {
     if clue is :felt(place, height, wind) and place == region and height == layer { return wind }
