@@ -143,11 +143,6 @@ fn Contest.give_order(edit self, name: Name, order: Order) fails Refusal {
   edit flight = @flight else fail Refusal.not_in_flight
   flight.give_order(name, order)
   @tell_apart(name, own: "You chose to {order.name}.\n", rivals: "{name} has chosen.\n")
-  prove every i, was in old @members {
-    if was.name != name { @members[i] == was.told("{name} has chosen.\n") }
-  }
-
-  prove @turns_flown() == old @turns_flown()
   @end_turn_if_ready()
 }
 
@@ -162,6 +157,9 @@ fn Contest.drop_marker(edit self, name: Name) fails Refusal {
   mark = flight.drop_marker(name)
   @tell_everyone(report.mark(mark))
   @end_turn_if_ready()
+
+  // This step makes the proof quicker and steadier.
+  prove every i in 0..@members.size { @has_told(old self, i, report.mark(mark)) }
 }
 
 fn Contest.end_turn_if_ready(edit self) {

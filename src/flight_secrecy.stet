@@ -102,9 +102,8 @@ pub fn a_drop_shows_no_secret(
   reply_a = a.reply_to_drop(dropper)
   reply_b = b.reply_to_drop(dropper)
 
-  // These steps make the proof quicker and steadier.
+  // This step makes the proof quicker and steadier.
   prove reply_a == reply_b
-  prove every i in 0..a.pilots.size { a.pilots[i].marks == b.pilots[i].marks }
   proof_only(reply_a == reply_b and a.looks_like(b, viewer))
 }
 
@@ -175,10 +174,21 @@ pub fn a_landing_shows_only_the_sky(edit a: Flight, edit b: Flight, viewer: Name
   proved require a.looks_like(b, viewer), a.seed == b.seed, a.sky == b.sky
   claim result
 
-  prove last_marks(a.pilots, a.course) == last_marks(b.pilots, b.course)
+  // Which markers fall depends only on what's public.
+  proof last_marks_are_public(a.pilots, b.pilots, a.course)
   marks_a = a.drop_last_markers()
   marks_b = b.drop_last_markers()
   prove every i in 0..a.pilots.size { a.pilots[i].marks == b.pilots[i].marks }
   prove a.looks_like(b, viewer)
   proof_only(marks_a == marks_b and a.outcome() == b.outcome())
+}
+
+proof fn last_marks_are_public(a: [Pilot], b: [Pilot], course: Course) {
+  require a.size == b.size, every i in 0..a.size { look_alike(a[i], b[i]) }
+  claim last_marks(a, course) == last_marks(b, course)
+
+  // By induction, leaving off the last pilot.
+  if a.size > 0 {
+    last_marks_are_public(a[..a.size - 1], b[..b.size - 1], course)
+  }
 }
