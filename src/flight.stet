@@ -250,6 +250,9 @@ pub fn Flight.outcome(self) -> Outcome? {
     outcome.seed == @seed
       and outcome.sky == @sky
       and outcome.pilots == @pilots.map(pilot => pilot.appearance())
+      and every i, pilot in @pilots {
+        outcome.pilots[i].name == pilot.name and outcome.pilots[i].score == pilot.score()
+      }
   }
 
   if not @is_over() { return none }
