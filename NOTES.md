@@ -20,6 +20,7 @@
 - There are no accounts. Anyone who knows a contest's name may join it, unless it's full or in the air.
 - Nothing is saved. A contest ends when its last player leaves, or when the server stops.
 - A random seed is secret until the landing, which also shows the true winds. A chosen seed is announced at the launch, since whoever chose it may know the winds.
+- A pilot who drifts into another region feels their layer's wind there too, as soon as they arrive.
 - Rivals are told that a pilot has chosen, and where a marker fell and what it scored, as soon as it happens.
 - An order that can't be carried out is refused, and the pilot chooses again. So is a drop that would score nothing.
 - An order counts for the turn in which it arrives, even if it was typed for one whose time has just run out.
@@ -27,4 +28,4 @@
 - A pilot who disconnects can't rejoin that flight. The others fly on, even if only one is left.
 - A flight lands after turn 24, or sooner if no remaining pilot has a marker left. At the landing, each remaining pilot drops a marker automatically if it would score.
 - Top scorers share the win, and nobody wins with no points. The players stay together afterward, and can `start` again.
-- A connection is closed for a line over 256 bytes, for falling 64 KB behind in reading, or after ten minutes of silence before joining or in the middle of a line.
+- A connection is closed for a line over 256 bytes, for falling 64 KB behind in reading, for reading nothing for a minute once its socket is full, or after ten minutes of silence before joining or in the middle of a line.
