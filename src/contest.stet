@@ -75,7 +75,21 @@ pub fn Contest.leave(edit self, name: Name) {
 }
 
 pub fn Contest.act(edit self, name: Name, action: Action) fails Refusal {
+  claim succeeds == (old self).allows(name, action)
   claim if fails { self == old self }
+
+  // The order that's kept, or flown at once, is the one that the player gave.
+  claim if succeeds and action is :order(order) and @turns_flown() == old @turns_flown() {
+    @flight is some(flight) and flight.has_order(name, order)
+  }
+
+  claim before Flight.fly_turn(flight) {
+    if action is :order(order) { flight.has_order(name, order) }
+  }
+
+  // Nobody orders or drops for a rival, or without asking to.
+  claim before Flight.give_order(_, pilot, order) { pilot == name and action == :order(order) }
+  claim before Flight.drop_marker(_, pilot) { pilot == name and action == :drop }
 
   // A player is shown their own view, and nobody else is told anything.
   claim if succeeds and action is :look | :notebook and old @flight is some(flight) {

@@ -12,6 +12,17 @@ spec fn Contest.is_in_step(self) -> Bool {
   @deadline is not none and flight.is_flown_by(@names())
 }
 
+// A command can be carried out.
+spec fn Contest.allows(self, name: Name, action: Action) -> Bool {
+  flight = @flight else return action is :start(_) and @members.size >= 2
+  match action {
+    :start(_) => false
+    :order(order) => flight.can_order(name, order)
+    :drop => flight.can_score(name)
+    :look | :notebook => true
+  }
+}
+
 spec fn Contest.names(self) -> [Name] { @members.map(member => member.name) }
 
 spec fn Contest.turns_flown(self) -> Int? { @flight?.turns_flown }

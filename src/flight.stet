@@ -80,6 +80,24 @@ fn Flight.index_of(self, name: Name) -> Size {
   @pilots.find_where(pilot => pilot.name == name) else panic("only a flight's pilots play in it")
 }
 
+spec fn Flight.pilot_named(self, name: Name) -> Pilot? {
+  @pilots[try @pilots.find_where(pilot => pilot.name == name)]
+}
+
+pub spec fn Flight.can_order(self, name: Name, order: Order) -> Bool {
+  @pilot_named(name) is some(pilot)
+    and pilot.is_choosing()
+    and pilot.balloon.obstacle_to(order) is none
+}
+
+pub spec fn Flight.has_order(self, name: Name, order: Order) -> Bool {
+  @pilot_named(name) is some(pilot) and pilot.order == order
+}
+
+pub spec fn Flight.can_score(self, name: Name) -> Bool {
+  @pilot_named(name) is some(pilot) and pilot.can_score(@course)
+}
+
 pub fn Flight.give_order(edit self, name: Name, order: Order) fails Refusal {
   // An order that can be carried out is accepted, and is kept for that pilot alone.
   spec at = old @index_of(name)

@@ -107,6 +107,17 @@ test "a flight needs two pilots, and takes nobody on once it's in the air" with 
   })
 }
 
+test "nobody can restart a flight, on any of its turns" with scenarios {
+  with_server(() => {
+    launch("dawn", ["ann", "bob"], 2)
+    for _ in 0..24 {
+      expect say("bob", "start")
+        .ends_with("error: that contest is in the air; wait for it to land\n")
+      _ = follow("hold", ["ann", "bob"])
+    }
+  })
+}
+
 test "a burn lifts on the following turn, and can't be taken back" with scenarios {
   with_server(() => {
     launch("dawn", ["ann", "bob"], 1)
