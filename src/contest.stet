@@ -39,6 +39,13 @@ pub type Contest {
   claim every method {
     if (old self).is_live() { @is_live() }
   }
+  // A flight isn't swapped for another or set back, and it ends only by landing.
+  claim every method {
+    if old @flight is some(was) and @flight is some(flight) { flight.follows(was) }
+  }
+  claim every method except [land] {
+    if old @flight is not none and @flight is none { Contest.land called }
+  }
   // Nothing that a player does gives a turn more time, or less.
   claim every method except [begin_turn] {
     if @turns_flown() is not none and @turns_flown() == (old self).turns_flown() {

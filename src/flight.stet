@@ -229,6 +229,27 @@ pub fn Flight.fly_turn(edit self) {
   @turns_flown += 1
 }
 
+// This is the same flight as `earlier`, in the same turn or the next, and it has lost no points,
+// clues or orders.
+pub spec fn Flight.follows(self, earlier: Flight) -> Bool {
+  @sky == earlier.sky
+    and @course == earlier.course
+    and @pilots.size == earlier.pilots.size
+    and earlier.turns_flown <= @turns_flown <= earlier.turns_flown + 1
+    and every i, was in earlier.pilots {
+      pilot = @pilots[i]
+      pilot.name == was.name
+        and keeps_marks(was, pilot)
+        and (every clue in was.notebook.clues { pilot.notebook.clues.has(clue) })
+        and if @turns_flown == earlier.turns_flown {
+          pilot.balloon == was.balloon and (was.order is none or pilot.order == was.order)
+        } else {
+          (pilot.balloon.layer == was.balloon.layer + 1) == was.balloon.is_rising
+            and (was.order is none or pilot.balloon == was.next_balloon(@sky))
+        }
+    }
+}
+
 spec fn movement(before: Pilot, after: Pilot) -> Offset {
   before.balloon.position.offset_to(after.balloon.position)
 }
