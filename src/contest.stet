@@ -17,6 +17,10 @@ const max_outbox_size = 64 << 10  // A player who falls further behind than this
 pub data Outbox { text: Text = "", is_last: Bool = false }
 
 fn Outbox.add(edit self, text: Str) {
+  // Nothing is lost or reordered, unless the player is 64 KB behind and so is being disconnected.
+  claim @is_last == (old @is_last or old @text.size + text.size > 65_536)
+  claim if not @is_last { @text.bytes == old @text.bytes + text.bytes }
+
   if @is_last { return }
   @is_last = @text.size + text.size > max_outbox_size
   @text.add(if @is_last { "You fell too far behind. Goodbye.\n" } else { text })
@@ -35,6 +39,8 @@ pub type Contest {
   claim every i in 0..@members.size {
     every j in 0..i { @members[i].name != @members[j].name }
   }
+  // Seats change only by joining and leaving.
+  claim every method except [join, leave] { @names() == old @names() }
   // Nothing leaves a flight stuck.
   claim every method {
     if (old self).is_live() { @is_live() }
@@ -73,6 +79,11 @@ pub fn Contest.join(edit self, name: Name) fails Refusal {
 }
 
 pub fn Contest.leave(edit self, name: Name) {
+  // Only this player loses their seat.
+  claim every other: Name {
+    @names().has(other) == ((old @names()).has(other) and other != name)
+  }
+
   claim before Flight.fly_turn(flight) { flight.has_all_orders() }
 
   @members.retain(member => member.name != name)
@@ -277,6 +288,15 @@ fn Contest.tell_apart(edit self, name: Name, own: Str, rivals: Str) {
 pub fn Contest.has_output(self, name: Name) -> Bool { @members[@index_of(name)].outbox.text != "" }
 
 pub fn Contest.take_outbox(edit self, name: Name) -> Outbox {
+  // A player gets all of their own text, once, and none of a rival's.
+  claim every i, was in old @members {
+    if was.name == name {
+      result == was.outbox and @members[i].outbox == Outbox {}
+    } else {
+      @members[i] == was
+    }
+  }
+
   replace(edit @members[@index_of(name)].outbox, Outbox {})
 }
 

@@ -42,6 +42,15 @@ test "players hear who joins and leaves their own contest" with scenarios {
   })
 }
 
+test "a contest carries on without the player who opened it" with scenarios {
+  with_server(() => {
+    gather("dawn", ["ann", "bob", "cat"])
+    close("ann")
+    expect receive("bob") == "ann left. Pilots: bob, cat.\n"
+    expect say("bob", "start").contains("== Turn 1 of 24 ==")
+  })
+}
+
 test "a mistake is explained, and the player can try again" with scenarios {
   with_server(() => {
     gather("dawn", ["ann"])
