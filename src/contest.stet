@@ -39,6 +39,12 @@ pub type Contest {
   claim every i in 0..@members.size {
     every j in 0..i { @members[i].name != @members[j].name }
   }
+  // Every member flies in the flight, and only a flight has a deadline.
+  claim if @flight is some(flight) {
+    every member in @members { flight.has_pilot(member.name) }
+  } else {
+    @deadline is none
+  }
   // Seats change only by joining and leaving.
   claim every method except [join, leave] { @names() == old @names() }
   // Nothing leaves a flight stuck.
@@ -67,18 +73,24 @@ pub fn Contest.new(turn_time: Duration) -> Contest {
 
 pub fn Contest.is_empty(self) -> Bool { @members.is_empty() }
 
+fn Contest.has_member(self, name: Name) -> Bool { @members.any(member => member.name == name) }
+
 pub fn Contest.join(edit self, name: Name) fails Refusal {
+  claim never panics
   claim succeeds == (old @flight is none and not (old @names()).has(name) and old @members.size < 8)
   claim if succeeds { @names() == old @names() + [name] } else { self == old self }
 
   if @flight is not none { fail Refusal.in_flight }
-  if @members.any(member => member.name == name) { fail Refusal.name_taken }
+  if @has_member(name) { fail Refusal.name_taken }
   if @members.size >= max_pilots { fail Refusal.contest_full }
   @members.push(Member { name })
   @tell_everyone("{name} joined. {@roll_call()}\n")
 }
 
 pub fn Contest.leave(edit self, name: Name) {
+  require @has_member(name)
+  claim never panics
+
   // Only this player loses their seat.
   claim every other: Name {
     @names().has(other) == ((old @names()).has(other) and other != name)
@@ -93,6 +105,8 @@ pub fn Contest.leave(edit self, name: Name) {
 }
 
 pub fn Contest.act(edit self, name: Name, action: Action) fails Refusal {
+  require @has_member(name)
+  claim never panics
   claim succeeds == (old self).allows(name, action)
   claim if fails { self == old self }
 
@@ -166,6 +180,7 @@ fn Contest.start(edit self, name: Name, chosen_seed: Int?) fails Refusal {
 }
 
 fn Contest.give_order(edit self, name: Name, order: Order) fails Refusal {
+  proved require @has_member(name)
   claim if succeeds {
     every i, was in old @members {
       if was.name != name { @has_told(old self, i, "{name} has chosen.\n") }
@@ -179,6 +194,7 @@ fn Contest.give_order(edit self, name: Name, order: Order) fails Refusal {
 }
 
 fn Contest.drop_marker(edit self, name: Name) fails Refusal {
+  proved require @has_member(name)
   claim if succeeds {
     last Flight.drop_marker(_, dropper) returned mark
       and dropper == name
@@ -214,6 +230,9 @@ pub fn Contest.is_overdue(self, now: MonotonicTime) -> Bool {
 }
 
 pub fn Contest.end_turn_if_overdue(edit self, now: MonotonicTime) {
+  // The exception is the count of turns overflowing, which `is_live` keeps under 24.
+  claim never panics except [Flight.fly_turn]
+
   // At its deadline a turn is flown, whoever is silent. Until then nothing happens.
   claim if old @deadline is some(deadline) and now >= deadline {
     @flight is none or (old @turns_flown() is some(flown) and @turns_flown() == flown + 1)
@@ -227,6 +246,7 @@ pub fn Contest.end_turn_if_overdue(edit self, now: MonotonicTime) {
 }
 
 fn Contest.begin_turn(edit self) {
+  proved require @flight is not none
   claim last Clock.monotonic() returned now and @deadline == now + @turn_time
   claim @deadline is not none and @flight == old @flight and @names() == old @names()
   claim @flight is some(flight)
@@ -238,6 +258,7 @@ fn Contest.begin_turn(edit self) {
 }
 
 fn Contest.end_turn(edit self) {
+  proved require @flight is not none
   claim if (old self).is_in_step() { @is_live() }
   claim @flight is none or (old @turns_flown() is some(flown) and @turns_flown() == flown + 1)
   claim @names() == old @names()
@@ -249,6 +270,8 @@ fn Contest.end_turn(edit self) {
 
 // The members stay together, and can start again.
 fn Contest.land(edit self) {
+  proved require @flight is some(flight) and flight.is_over()
+
   // The scores aren't final until every marker that could still score is down.
   claim before Flight.outcome(landed) { landed.has_no_marker_to_drop() }
   claim @flight is none and @deadline is none and @names() == old @names()
@@ -260,6 +283,8 @@ fn Contest.land(edit self) {
 }
 
 fn Contest.view(self, name: Name) -> View fails Refusal {
+  proved require @has_member(name)
+
   (@flight else fail Refusal.not_in_flight).view(name)
 }
 

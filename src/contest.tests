@@ -18,14 +18,12 @@ type Event =
   | all_order(Order)
   | time_runs_out
 
-fn Contest.has(self, name: Name) -> Bool { @members.any(member => member.name == name) }
-
 // A player can leave or act only while they have a seat. Refusals are expected here.
 fn Contest.apply(edit self, event: Event) {
   match event {
     :joins(player) => @join("{player.name}") catch Refusal(_) {}
-    :leaves(player) => if @has("{player.name}") { @leave("{player.name}") }
-    :acts(player, action) => if @has("{player.name}") {
+    :leaves(player) => if @has_member("{player.name}") { @leave("{player.name}") }
+    :acts(player, action) => if @has_member("{player.name}") {
       @act("{player.name}", action) catch Refusal(_) {}
     }
     :all_order(order) => for player in Player.all { @apply(:acts(player, :order(order))) }
@@ -46,7 +44,7 @@ test "whatever players do, a turn waits only for someone who's there, and the fl
     contest.apply(event)
     if contest.flight is some(flight) {
       awaited = flight.view(contest.members[0].name).pilots.filter(pilot => pilot.is_choosing)
-      expect not awaited.is_empty() and awaited.all(pilot => contest.has(pilot.name))
+      expect not awaited.is_empty() and awaited.all(pilot => contest.has_member(pilot.name))
     }
   }
 

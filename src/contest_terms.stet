@@ -36,7 +36,8 @@ fn Member.told(self, text: Str) -> Member {
 
 // All that this member has been told since `was` is the report of their own view.
 spec fn Member.is_shown(self, flight: Flight, was: Member) -> Bool {
-  flight.view(was.name) returns _
+  flight.has_pilot(was.name)
+    and flight.view(was.name) returns _
     and report.turn(flight.view(was.name)) returns _
     and was.told(report.turn(flight.view(was.name))) returns _
     and self == was.told(report.turn(flight.view(was.name)))

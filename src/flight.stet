@@ -75,6 +75,7 @@ pub fn Flight.new(seed: Int, names: [Name]) -> Flight {
 }
 
 fn Flight.index_of(self, name: Name) -> Size {
+  proved require @has_pilot(name)
   claim result < @pilots.size and @pilots[result].name == name
 
   @pilots.find_where(pilot => pilot.name == name) else panic("only a flight's pilots play in it")
@@ -83,6 +84,8 @@ fn Flight.index_of(self, name: Name) -> Size {
 spec fn Flight.pilot_named(self, name: Name) -> Pilot? {
   @pilots[try @pilots.find_where(pilot => pilot.name == name)]
 }
+
+pub spec fn Flight.has_pilot(self, name: Name) -> Bool { @pilot_named(name) is not none }
 
 pub spec fn Flight.can_order(self, name: Name, order: Order) -> Bool {
   @pilot_named(name) is some(pilot)
@@ -99,6 +102,8 @@ pub spec fn Flight.can_score(self, name: Name) -> Bool {
 }
 
 pub fn Flight.give_order(edit self, name: Name, order: Order) fails Refusal {
+  proved require @has_pilot(name)
+
   // An order that can be carried out is accepted, and is kept for that pilot alone.
   spec at = old @index_of(name)
   spec was = (old @pilots)[at]
@@ -110,6 +115,7 @@ pub fn Flight.give_order(edit self, name: Name, order: Order) fails Refusal {
 }
 
 pub fn Flight.drop_marker(edit self, name: Name) -> Mark fails Refusal {
+  proved require @has_pilot(name)
   spec at = old @index_of(name)
   spec was = (old @pilots)[at]
   claim succeeds == was.can_score(@course)
@@ -121,6 +127,7 @@ pub fn Flight.drop_marker(edit self, name: Name) -> Mark fails Refusal {
 }
 
 pub fn Flight.leave(edit self, name: Name) {
+  proved require @has_pilot(name)
   spec at = old @index_of(name)
   claim @pilots == (old @pilots).with_item_at(at, (old @pilots)[at].after_leaving())
 
@@ -130,6 +137,7 @@ pub fn Flight.leave(edit self, name: Name) {
 // For the landing: each remaining pilot drops a marker, if it would score.
 pub fn Flight.drop_last_markers(edit self) -> List<Mark> {
   claim @has_no_marker_to_drop()
+  claim if (old self).is_over() { @is_over() }
   claim result == last_marks(old @pilots, @course)
   claim every i, was in old @pilots {
     if was.has_left { @pilots[i] == was } else { @pilots[i].has_only_dropped(was, @course) }
@@ -258,6 +266,7 @@ spec fn movement(before: Pilot, after: Pilot) -> Offset {
 pub data View { turns_flown: Size, course: Course, own: Pilot, pilots: List<Appearance> }
 
 pub fn Flight.view(self, name: Name) -> View {
+  proved require @has_pilot(name)
   claim result.own.name == name and @pilots.has(result.own)
   claim result.pilots == @pilots.map(pilot => pilot.appearance())
 

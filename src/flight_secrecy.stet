@@ -30,7 +30,7 @@ spec fn look_alike(a: Pilot, b: Pilot) -> Bool {
 spec fn share_a_band(a: Balloon, b: Balloon) -> Bool { (a.layer + 1) / 2 == (b.layer + 1) / 2 }
 
 pub proof fn a_view_shows_no_secret(a: Flight, b: Flight, viewer: Name) {
-  require a.looks_like(b, viewer)
+  require a.looks_like(b, viewer), a.has_pilot(viewer)
   claim if a.view(viewer) returns view_a and b.view(viewer) returns view_b { view_a == view_b }
   claim a.has_all_orders() == b.has_all_orders() and a.is_over() == b.is_over()
 }
@@ -58,7 +58,7 @@ pub fn a_rivals_order_shows_no_secret(
   order_a: Order,
   order_b: Order,
 ) -> ProofOnly<Bool> fails nothing {
-  proved require a.looks_like(b, viewer), rival != viewer
+  proved require a.looks_like(b, viewer), a.has_pilot(rival), rival != viewer
   claim result
 
   a.give_order(rival, order_a) catch Refusal(_) { return proof_only(true) }
@@ -72,7 +72,7 @@ pub fn an_own_order_shows_no_secret(
   viewer: Name,
   order: Order,
 ) -> ProofOnly<Bool> fails nothing {
-  proved require a.looks_like(b, viewer)
+  proved require a.looks_like(b, viewer), a.has_pilot(viewer)
   claim result
 
   refusal_a = a.refusal_of(viewer, order)
@@ -81,6 +81,8 @@ pub fn an_own_order_shows_no_secret(
 }
 
 fn Flight.refusal_of(edit self, name: Name, order: Order) -> Refusal? {
+  proved require @has_pilot(name)
+
   @give_order(name, order) catch Refusal(refusal) { return refusal }
   none
 }
@@ -93,7 +95,7 @@ pub fn a_drop_shows_no_secret(
   viewer: Name,
   dropper: Name,
 ) -> ProofOnly<Bool> fails nothing {
-  proved require a.looks_like(b, viewer)
+  proved require a.looks_like(b, viewer), a.has_pilot(dropper)
   claim result
 
   // The same pilot drops in both.
@@ -108,6 +110,8 @@ pub fn a_drop_shows_no_secret(
 }
 
 fn Flight.reply_to_drop(edit self, name: Name) -> DropReply {
+  proved require @has_pilot(name)
+
   :dropped(@drop_marker(name) catch Refusal(refusal) { return :refused(refusal) })
 }
 
@@ -117,7 +121,7 @@ pub fn leaving_shows_no_secret(
   viewer: Name,
   leaver: Name,
 ) -> ProofOnly<Bool> fails nothing {
-  proved require a.looks_like(b, viewer)
+  proved require a.looks_like(b, viewer), a.has_pilot(leaver)
   claim result
 
   a.leave(leaver)

@@ -199,7 +199,7 @@ pub data Appearance {
   is_choosing: Bool,
   has_left: Bool,
   marks: [Points?; 3],
-  score: Int,
+  score: Size,
 }
 
 pub fn Pilot.appearance(self) -> Appearance {
