@@ -51,15 +51,25 @@ fn PlainPilot.fly(edit self, air: Sky) {
   @drift = "drifted {direction.label}{speed}"
 }
 
+// The steps from one square of a ring to another, the shorter way. A tie goes backward.
+fn steps(from: Int, to: Int, ring_size: Int) -> Int {
+  forward = (to - from + ring_size) % ring_size
+  if 2 * forward < ring_size { forward } else { forward - ring_size }
+}
+
+fn squares_between(x: Int, y: Int, spot: Position) -> Int {
+  max(steps(x, spot.x, 30).abs(), steps(y, spot.y, 20).abs())
+}
+
+const points_by_miss = [100, 70, 40, 20]
+
 // Returns what everyone is told, or none if the marker wouldn't score.
 fn PlainPilot.drop(edit self, layout: Course) -> Text? {
   for target in Target.all {
-    Position { x, y } = layout.position_of(target)
-    (across, along) = ((@x - x).abs(), (@y - y).abs())
-    miss = max(min(across, 30 - across), min(along, 20 - along))
+    miss = squares_between(@x, @y, layout.position_of(target))
     if miss > 3 or @points.has(target.letter) { continue }
 
-    points = [100, 70, 40, 20][miss]
+    points = points_by_miss[miss]
     @points[target.letter] = points
     place = ["right on", "1 square from", "2 squares from", "3 squares from"][miss]
     return "{@name} dropped a marker {place} {target.letter}, for {points} points."
@@ -68,10 +78,11 @@ fn PlainPilot.drop(edit self, layout: Course) -> Text? {
   none
 }
 
+fn band_name(layer: Int) -> Str { ["low", "middle", "high"][(layer - 1) / 2] }
+
 fn PlainPilot.row(self, number: Int) -> Text {
-  band = ["low", "middle", "high"][(@layer - 1) / 2]
   left = if @has_left { " (left)" } else { "" }
-  "{number} {@name} {@x},{@y} {band} {@drift} {@score()} points{left}"
+  "{number} {@name} {@x},{@y} {band_name(@layer)} {@drift} {@score()} points{left}"
 }
 
 fn PlainPilot.scorecard(self) -> Text {
@@ -82,12 +93,27 @@ fn PlainPilot.scorecard(self) -> Text {
   "{@name} {marks.join(" ")} {@score()} points"
 }
 
-fn PlainPilot.instruments(self) -> List<Text> {
+fn PlainPilot.bearing(self, target: Target, spot: Position) -> Text {
+  if @points.has(target.letter) { return "marked" }
+
+  (east, north) = (steps(@x, spot.x, 30), steps(@y, spot.y, 20))
+  legs = [(north, "north"), (-north, "south"), (east, "east"), (-east, "west")].filter_map(
+    ((count, way)) => if count > 0 { "{count} {way}" } else { none }
+  )
+  miss = squares_between(@x, @y, spot)
+  route: Text = if miss == 0 { "right below you" } else { legs.join(", ") }
+  if miss > 3 { route } else { "{route} (`drop` now for {points_by_miss[miss]})" }
+}
+
+fn PlainPilot.instruments(self, layout: Course) -> List<Text> {
   lift = if @is_rising { ", rising to {@layer + 1} this turn" } else { "" }
   fuel = @fuel.with_noun("burn", "burns")
   orders = Order.all.filter(order => @can(order)).map(order => order.name).join(", ")
+  bearings =
+    Target.all.map(target => "{target.letter} {@bearing(target, layout.position_of(target))}")
   [
     "You're over the {@region().label} in layer {@layer}{lift}, with {fuel} left.",
+    "Targets: {bearings.join("; ")}.",
     if @is_playing() {
       "Your order? ({orders})"
     } else {
@@ -96,12 +122,12 @@ fn PlainPilot.instruments(self) -> List<Text> {
   ]
 }
 
-// The lines of a text without their padding, apart from the map, the winds and the targets.
+// The lines of a text without their padding, apart from the map and the winds.
 fn plain_lines(text: Str) -> List<Text> {
   text.lines().map(line => line.words().list().join(" ")).filter(line => {
     line != ""
       and not ["|", "+", "20 25"].any(end => line.ends_with(end))
-      and not ["Winds here:", "Targets:"].any(start => line.starts_with(start))
+      and not line.starts_with("Winds here:")
   })
 }
 
@@ -183,6 +209,13 @@ fn Game.play(edit self, index: Size, move: Move) {
   }
 }
 
+fn Game.leave(edit self, index: Size) {
+  @real.leave(@pilots[index].name)
+  @pilots[index].has_left = true
+  names = @pilots.filter(pilot => not pilot.has_left).map(pilot => pilot.name)
+  @news.push("{@pilots[index].name} left. Pilots: {names.join(", ")}.")
+}
+
 fn Game.end_turn(edit self) {
   if @pilots.any(pilot => pilot.is_playing() and pilot.order is none) {
     @real.end_turn_if_overdue(Clock.monotonic() + 60s)
@@ -209,20 +242,57 @@ fn Game.take_news(edit self) -> List<(PlainPilot, List<Text>)> {
     )
 }
 
+fn Game.square(self, viewer: PlainPilot, x: Int, y: Int) -> Text {
+  var sign = ""
+  for index, pilot in @pilots {
+    if (pilot.x, pilot.y) == (x, y) {
+      sign = if sign == "" { "{index + 1}" } else { "*" }
+    }
+  }
+
+  if (viewer.x, viewer.y) == (x, y) { sign = "@" }
+  for target in Target.all {
+    miss = squares_between(x, y, @layout.position_of(target))
+    if miss == 0 { return "{target.letter}{sign}" }
+    if miss <= 3 and sign == "" and not viewer.points.has(target.letter) { return "." }
+  }
+
+  sign
+}
+
+fn Game.expect_map(self, text: Str, viewer: PlainPilot) {
+  rows = text.lines().filter(line => line.ends_with("|"))
+  expect rows.size == 20
+  for y in 0..20 {
+    squares = rows[19 - y][3..].replace("| ", "")
+    for x in 0..30 {
+      expect squares[2 * x..2 * x + 2].trim() == @square(viewer, x, y)
+    }
+  }
+}
+
 fn Game.expect_turn(edit self, number: Int) {
   @news.push("== Turn {number} of 24 ==")
   for index, pilot in @pilots { @news.push(pilot.row(index + 1)) }
 
   for (pilot, news) in @take_news() {
     text = @real.take_outbox(pilot.name).text
-    expect plain_lines(text) == news + pilot.instruments()
+    expect plain_lines(text) == news + pilot.instruments(@layout)
+    @expect_map(text, pilot)
     expect_true_winds_here(text, pilot, @air)
     @real.act(pilot.name, :notebook)
     expect_true_notebook(@real.take_outbox(pilot.name).text, @air)
   }
 }
 
-fn Game.expect_landing(edit self) {
+fn Game.verdict(self) -> Text {
+  best = @pilots.map(pilot => pilot.score()).max()
+  if best == 0 { return "Nobody scored, so the wind wins." }
+  names = @pilots.filter(pilot => pilot.score() == best).map(pilot => pilot.name)
+  if names.size == 1 { "{names[0]} wins!" } else { "The win is shared by {names.join(", ")}." }
+}
+
+fn Game.expect_landing(edit self, seed: Int) {
   for edit pilot in @pilots {
     if not pilot.has_left and pilot.drop(@layout) is some(notice) { @news.push(notice) }
   }
@@ -230,31 +300,42 @@ fn Game.expect_landing(edit self) {
   @news.push("== Landed ==")
   for pilot in @pilots.sorted_by(pilot => -pilot.score()) { @news.push(pilot.scorecard()) }
 
+  @news.push("The true winds:")
+  @news.push("layer north-west north-east south-west south-east")
+  for layer in reverse 1..7 {
+    winds = Region.all.map(region => @air.wind(region, layer).label())
+    @news.push("{layer} {band_name(layer)} {winds.join(" ")}")
+  }
+
+  @news.push(@verdict())
+  @news.push("Say `start` for a new sky, or `start {seed}` to fly this one again.")
+
   for (pilot, news) in @take_news() {
-    expect plain_lines(@real.take_outbox(pilot.name).text.cut_text("The true winds:").0) == news
+    expect plain_lines(@real.take_outbox(pilot.name).text) == news
   }
 }
 
 type Turn = Int where 0 <= it <= 24
+type RivalCount = Int where 1 <= it <= 7
+
+const rival_names: List<Text> = ["ann", "cat", "dan", "eve", "fay", "gus", "twelve-chars"]
 
 // Bob goes last and keeps his markers, so every turn waits for him and all 24 are flown.
 test "players read just what a plain model says that they should" (
   seed: Int,
-  turns: [(Move, Move, Order?); 24],
-  cat_leaves_at: Turn,
+  rival_count: RivalCount,
+  turns: [([Move; 7], Order?); 24],
+  leaver: u8,
+  leaves_at: Turn,
 ) {
-  var game = Game(seed, ["ann", "cat", "bob"])
-  for turn, (anns_move, cats_move, bobs_order) in turns {
-    game.play(0, anns_move)
-    game.play(1, cats_move)
-    if turn == cat_leaves_at {
-      game.real.leave("cat")
-      game.pilots[1].has_left = true
-      game.news.push("cat left. Pilots: ann, bob.")
-    }
+  set_time_limit(120s)  // Up to eight players each read 24 maps.
+  var game = Game(seed, rival_names[..rival_count] + ["bob"])
+  for turn, (moves, bobs_order) in turns {
+    for index in 0..rival_count { game.play(index, moves[index]) }
+    if turn == leaves_at { game.leave(Int(leaver) % rival_count) }
 
-    game.play(2, Move { order: bobs_order, tries_to_drop: false })
+    game.play(rival_count, Move { order: bobs_order, tries_to_drop: false })
     game.end_turn()
-    if turn < 23 { game.expect_turn(turn + 2) } else { game.expect_landing() }
+    if turn < 23 { game.expect_turn(turn + 2) } else { game.expect_landing(seed) }
   }
 }
