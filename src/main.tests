@@ -230,6 +230,28 @@ test "nobody waits for a pilot whose markers are all down" with scenarios {
   })
 }
 
+test "a pilot who's left alone can still score, and is told the result" with scenarios {
+  bob_leaves_first = each(true, false)
+  with_server(() => {
+    launch("dawn", ["ann", "bob"], 2)
+    if bob_leaves_first { close("bob") }
+    var transcript = ""
+    for command in winning_route.words() {
+      transcript.add(say("ann", command))
+      if not bob_leaves_first and command != "drop" { _ = say("bob", command) }
+    }
+
+    // Ann's markers are all down, so bob's leaving lands the flight.
+    if not bob_leaves_first { close("bob") }
+    result = after(transcript + receive("ann"), "== Landed ==\n")
+    expect result.starts_with("""
+       ann           A 70   B 40   C 40   150 points
+       bob           A -    B -    C -    0 points
+      """)
+    expect result.contains("\nann wins!\n")
+  })
+}
+
 test "a notebook fills from a pilot's own layer, and from watching rivals" with scenarios {
   with_server(() => {
     launch("dawn", ["ann", "bob", "cat"], 2)
