@@ -61,6 +61,9 @@ pub fn Notebook.entry(self, region: Region, layer: Layer) -> Entry {
     if @is_true_of(sky) { result.allows(sky.wind(region, layer)) }
   }
 
+  // A hint is a drift that was really seen there.
+  claim if result is :hint(wind) { @clues.has(:seen(region, band_of(layer), wind)) }
+
   // A wind that the pilot has felt is known.
   claim every wind: Wind {
     if @clues.has(:felt(region, layer, wind)) { result is :known(_) }
