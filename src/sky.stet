@@ -44,6 +44,10 @@ pub type Sky { winds: [[Wind; top_layer]; 4] }
 
 pub fn Sky.wind(self, region: Region, layer: Layer) -> Wind { @winds[Int(region)][layer - 1] }
 
+pub fn Sky.set_wind(edit self, region: Region, layer: Layer, wind: Wind) {
+  @winds[Int(region)][layer - 1] = wind
+}
+
 // A region's layers blow in six different directions of the eight. So whichever way a pilot wants
 // to go, there are layers that add up to it.
 pub fn Sky.generate(edit rng: random.Rng) -> Sky {
