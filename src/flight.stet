@@ -5,6 +5,7 @@ part flight_secrecy
 import random
 import ./balloon { Balloon, Order }
 import ./command { Name }
+import ./computer { Move }
 import ./course { Course }
 import ./land { Offset, Region }
 import ./notebook { Clue, feeling }
@@ -39,7 +40,9 @@ pub type Flight {
   // The pilots keep their places, and one who has left stays gone.
   claim every method {
     every i, was in old @pilots {
-      @pilots[i].name == was.name and if was.has_left { @pilots[i].has_left }
+      @pilots[i].name == was.name
+        and @pilots[i].is_computer == was.is_computer
+        and if was.has_left { @pilots[i].has_left }
     }
   }
   // Between turns no balloon moves, no notebook changes, and no accepted order is taken back.
@@ -52,7 +55,8 @@ pub type Flight {
   }
 
 // Everyone launches from the same square and layer, so that no place in the list is luckier.
-pub fn Flight.new(seed: Int, names: [Name]) -> Flight {
+// `computers` says which of the names are computer pilots.
+pub fn Flight.new(seed: Int, names: [Name], computers: [Name] = []) -> Flight {
   claim if names.size > 0 { result.is_waiting() }
   claim result.seed == seed
     and result.turns_flown == 0
@@ -67,7 +71,7 @@ pub fn Flight.new(seed: Int, names: [Name]) -> Flight {
   var rng = random.new(seed)
   sky = Sky.generate(edit rng)
   course = Course.generate(edit rng)
-  pilots = names.map(name => Pilot.launch(name, course.launch, sky))
+  pilots = names.map(name => Pilot.launch(name, course.launch, sky, computers.has(name)))
 
   // This names the pilot who's awaited, which spares the prover a long search.
   prove if names.size > 0 { pilots[0].is_choosing() and pilots[0].marks[0] is none }
@@ -124,6 +128,32 @@ pub fn Flight.drop_marker(edit self, name: Name) -> Mark fails Refusal {
   claim @pilots == (old @pilots).with_item_at(at, @pilots[at])
 
   @pilots[@index_of(name)].drop_marker(@course)
+}
+
+// Each computer pilot that has yet to choose drops a marker if it wants to, and gives its order.
+pub fn Flight.play_computers(edit self) -> List<Mark> {
+  moves = List.filled_by(@pilots.size, seat => @computer_move(seat))
+  var marks = List<Mark>()
+  for seat, edit pilot in @pilots {
+    move = moves[seat] else continue
+    {
+      if move.drops { marks.push(pilot.drop_marker(@course)) }
+      if pilot.is_competing() { pilot.give_order(move.order) }
+    } catch Refusal(_) {
+      panic("a computer pilot's move can be carried out")
+    }
+  }
+
+  marks
+}
+
+fn Flight.computer_move(self, seat: Size) -> Move? {
+  pilot = @pilots[seat]
+  if pilot.is_computer and pilot.is_choosing() {
+    computer.choose(@view_from(seat), seat)
+  } else {
+    none
+  }
 }
 
 pub fn Flight.leave(edit self, name: Name) {
@@ -281,10 +311,14 @@ pub fn Flight.view(self, name: Name) -> View {
   claim result.own.notebook.entry(result.own.balloon.position.region(), result.own.balloon.layer)
     == :known(@sky.wind(result.own.balloon.position.region(), result.own.balloon.layer))
 
+  @view_from(@index_of(name))
+}
+
+fn Flight.view_from(self, seat: Size) -> View {
   View {
     turns_flown: @turns_flown,
     course: @course,
-    own: @pilots[@index_of(name)],
+    own: @pilots[seat],
     pilots: @pilots.map(pilot => pilot.appearance()),
   }
 }

@@ -58,7 +58,7 @@ test "a pilot knows the wind where they are, and the drifts that they see are th
 // Puts a pilot's balloon this many squares east of a target.
 fn Flight.place(edit self, index: Size, target: Target, east: Int) {
   position = @course.position_of(target).moved(Offset { east, north: 0 })
-  @pilots[index] = Pilot.launch(names[index], position, @sky)
+  @pilots[index] = Pilot.launch(names[index], position, @sky, @pilots[index].is_computer)
 }
 
 test "a marker scores by its distance, and only once at each target" {
@@ -125,4 +125,32 @@ test "every bit of a seed changes the sky, so there's no short list of skies to 
 ) {
   sky = Flight(seed, names).sky
   for bit in 0..63 { expect Flight(seed ^ (1 << bit), names).sky != sky }
+}
+
+test "computer pilots choose for themselves, once a turn, and never for a person" {
+  var flight = Flight(1, names, computers: ["ann", "cat"])
+  expect flight.play_computers() == []
+  expect flight.view("bob").pilots.map(pilot => pilot.is_choosing) == [false, true, false]
+
+  chosen = copy flight
+  expect flight.play_computers() == [] and flight == chosen
+}
+
+test "a computer pilot's drop is reported, and it still gives its order" {
+  var flight = Flight(1, names, computers: ["bob"])
+  for index in 0..2 { flight.place(index, :b, 0) }
+  expect flight.play_computers() == [Mark { pilot: "bob", target: :b, distance: 0, points: 100 }]
+  expect flight.view("bob").own.order is not none
+}
+
+test "a computer pilot's move doesn't depend on a hidden wind or a rival's order" (seed: Int) {
+  var flight = Flight(seed, names, computers: ["cat"]), other = Flight(seed ^ 1, names)
+  other = Flight { ..flight, seed: other.seed, sky: other.sky }
+  region = flight.course.launch.region()
+  other.sky.set_wind(region, 3, flight.sky.wind(region, 3))
+  flight.give_order("ann", :burn)
+  other.give_order("ann", :vent)
+
+  expect flight.play_computers() == other.play_computers()
+  expect flight.view("cat") == other.view("cat")
 }

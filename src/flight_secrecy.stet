@@ -19,6 +19,7 @@ pub spec fn Flight.looks_like(self, other: Flight, viewer: Name) -> Bool {
 // This lists what's public. It doesn't use Appearance, or a secret that's added there would count.
 spec fn look_alike(a: Pilot, b: Pilot) -> Bool {
   a.name == b.name
+    and a.is_computer == b.is_computer
     and a.balloon.position == b.balloon.position
     and share_a_band(a.balloon, b.balloon)
     and a.last_drift == b.last_drift

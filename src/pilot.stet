@@ -9,6 +9,7 @@ import ./sky { Band, Sky, Wind, band_of }
 
 pub type Pilot {
   pub readonly name: Name,
+  pub readonly is_computer: Bool,
   pub readonly balloon: Balloon,
   pub readonly notebook: Notebook = Notebook(),
   pub readonly order: Order? = none,             // for this turn
@@ -18,12 +19,12 @@ pub type Pilot {
 }
   claim if @order is some(order) { @balloon.obstacle_to(order) is none }
 
-pub fn Pilot.launch(name: Name, position: Position, sky: Sky) -> Pilot {
+pub fn Pilot.launch(name: Name, position: Position, sky: Sky, is_computer: Bool = false) -> Pilot {
   claim result.notebook.is_true_of(sky)
-  claim result == Pilot { name, balloon: Balloon(position), notebook: result.notebook }
+  claim result == Pilot { name, is_computer, balloon: Balloon(position), notebook: result.notebook }
   claim result.notebook.clues == [feeling(sky, position.region(), result.balloon.layer)]
 
-  var pilot = Pilot { name, balloon: Balloon(position) }
+  var pilot = Pilot { name, is_computer, balloon: Balloon(position) }
   pilot.notebook.record(felt_by(pilot.balloon, sky))
   pilot
 }
@@ -154,7 +155,7 @@ pub fn Pilot.after_turn(self, sky: Sky, sightings: [Clue]) -> Pilot {
   proved require @notebook.is_true_of(sky), every clue in sightings { is_true(clue, sky) }
   claim result.notebook.is_true_of(sky)
   claim result.balloon == @next_balloon(sky) and result.order is none and result.marks == @marks
-  claim result.name == @name and result.has_left == @has_left
+  claim result.name == @name and result.is_computer == @is_computer and result.has_left == @has_left
   claim result.last_drift == sky.wind(@balloon.position.region(), result.balloon.layer)
   claim every clue: Clue {
     result.notebook.clues.has(clue)
@@ -193,6 +194,7 @@ pub spec fn feelings(before: Pilot, after: Pilot, sky: Sky) -> [Clue] {
 // All that rivals are told about a pilot.
 pub data Appearance {
   name: Name,
+  is_computer: Bool,
   position: Position,
   band: Band,
   last_drift: Wind?,
@@ -205,6 +207,7 @@ pub data Appearance {
 pub fn Pilot.appearance(self) -> Appearance {
   Appearance {
     name: @name,
+    is_computer: @is_computer,
     position: @balloon.position,
     band: band_of(@balloon.layer),
     last_drift: @last_drift,
@@ -217,7 +220,8 @@ pub fn Pilot.appearance(self) -> Appearance {
 
 // Two pilots look the same whatever their orders, fuel, notebooks and layers within a band.
 pub proof fn secrets_dont_show(a: Pilot, b: Pilot) {
-  require a.name == b.name, a.balloon.position == b.balloon.position, a.last_drift == b.last_drift
+  require a.name == b.name, a.is_computer == b.is_computer
+  require a.balloon.position == b.balloon.position, a.last_drift == b.last_drift
   require (a.balloon.layer + 1) / 2 == (b.balloon.layer + 1) / 2
   require (a.order is none) == (b.order is none), a.marks == b.marks, a.has_left == b.has_left
   claim a.appearance() == b.appearance()

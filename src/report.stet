@@ -29,10 +29,15 @@ fn pilot_table(pilots: [Appearance]) -> Text {
     drift = if pilot.last_drift is some(wind) { "drifted {wind.label()}" } else { "launching" }
     " {index + 1} {pilot.name.pad_end(12)}  {coordinates(pilot.position).pad_end(5)}"
       + "  {pilot.band.name.pad_end(6)}  {drift.pad_end(11)}  {pilot.score} points"
+      + computer_tag(pilot)
       + if pilot.has_left { "  (left)" } else { "" }
   })
 
   rows.join("\n")
+}
+
+fn computer_tag(pilot: Appearance) -> Str {
+  if pilot.is_computer { "  (computer)" } else { "" }
 }
 
 fn own_balloon(view: View) -> Text {
@@ -137,7 +142,9 @@ pub fn landing(outcome: Outcome) -> Text {
       "{target.letter} {points.pad_end(3)}"
     })
 
-    text.add(" {pilot.name.pad_end(12)}  {marks.join("  ")}  {pilot.score} points\n")
+    text.add(
+      " {pilot.name.pad_end(12)}  {marks.join("  ")}  {pilot.score} points{computer_tag(pilot)}\n"
+    )
   }
 
   text.add("The true winds:\n")
