@@ -1,5 +1,5 @@
-// One contest: the players in it, their flight if they're in the air, and the text that each has
-// yet to be sent.
+// One contest: the people and computer pilots in it, their flight if they're in the air, and the
+// text that each person has yet to be sent.
 part contest_terms
 
 import ./balloon { Order }
@@ -26,7 +26,15 @@ fn Outbox.add(edit self, text: Str) {
   @text.add(if @is_last { "You fell too far behind. Goodbye.\n" } else { text })
 }
 
-data Member { name: Name, outbox: Outbox = Outbox {} }
+data Member { name: Name, is_computer: Bool = false, outbox: Outbox = Outbox {} }
+
+fn Member.tell(edit self, text: Str) {
+  if not @is_computer { @outbox.add(text) }
+}
+
+fn Member.label(self) -> Text {
+  if @is_computer { "{@name} (computer)" } else { "{@name}" }
+}
 
 pub type Contest {
   turn_time: Duration,
@@ -45,18 +53,21 @@ pub type Contest {
   } else {
     @deadline is none
   }
-  // Seats change only by joining and leaving.
-  claim every method except [join, leave] { @names() == old @names() }
+  // Seats change only by joining, leaving, inviting and dismissing.
+  claim every method except [join, invite, seat, leave, dismiss, unseat] {
+    @names() == old @names()
+  }
   // Nothing leaves a flight stuck.
   claim every method {
     if (old self).is_live() { @is_live() }
   }
-  // A flight isn't swapped for another or set back, and it ends only by landing.
+  // A flight isn't swapped for another or set back, and it ends only by landing, or with nobody in
+  // the contest.
   claim every method {
     if old @flight is some(was) and @flight is some(flight) { flight.follows(was) }
   }
   claim every method except [land] {
-    if old @flight is not none and @flight is none { Contest.land called }
+    if old @flight is not none and @flight is none { Contest.land called or @members.is_empty() }
   }
   // Nothing that a player does gives a turn more time, or less.
   claim every method except [begin_turn] {
@@ -75,20 +86,40 @@ pub fn Contest.is_empty(self) -> Bool { @members.is_empty() }
 
 fn Contest.has_member(self, name: Name) -> Bool { @members.any(member => member.name == name) }
 
+fn Contest.has_person(self, name: Name) -> Bool {
+  @members.any(member => member.name == name and not member.is_computer)
+}
+
 pub fn Contest.join(edit self, name: Name) fails Refusal {
   claim never panics
   claim succeeds == (old @flight is none and not (old @names()).has(name) and old @members.size < 8)
   claim if succeeds { @names() == old @names() + [name] } else { self == old self }
 
+  @seat(Member { name })
+}
+
+pub fn Contest.invite(edit self, name: Name) fails Refusal {
+  require not @is_empty()
+
+  @seat(Member { name, is_computer: true })
+}
+
+fn Contest.seat(edit self, member: Member) fails Refusal {
   if @flight is not none { fail Refusal.in_flight }
-  if @has_member(name) { fail Refusal.name_taken }
+  if @has_member(member.name) { fail Refusal.name_taken }
   if @members.size >= max_pilots { fail Refusal.contest_full }
-  @members.push(Member { name })
-  @tell_everyone("{name} joined. {@roll_call()}\n")
+  @members.push(member)
+  @tell_everyone("{member.name} joined. {@roll_call()}\n")
+}
+
+pub fn Contest.dismiss(edit self, name: Name) fails Refusal {
+  if @flight is not none { fail Refusal.in_flight }
+  if not @has_member(name) or @has_person(name) { fail Refusal.no_such_computer }
+  @unseat(name)
 }
 
 pub fn Contest.leave(edit self, name: Name) {
-  require @has_member(name)
+  require @has_person(name)
   claim never panics
 
   // Only this player loses their seat.
@@ -98,14 +129,24 @@ pub fn Contest.leave(edit self, name: Name) {
 
   claim before Flight.fly_turn(flight) { flight.has_all_orders() }
 
-  @members.retain(member => member.name != name)
-  @tell_everyone("{name} left. {@roll_call()}\n")
-  if edit @flight is some(flight) { flight.leave(name) }
+  // The contest ends with its last person, so there's nobody to fly the rest for.
+  if @members.all(member => member.is_computer or member.name == name) {
+    self = Contest(@turn_time)
+    return
+  }
+
+  @unseat(name)
   @end_turn_if_ready()
 }
 
+fn Contest.unseat(edit self, name: Name) {
+  @members.retain(member => member.name != name)
+  @tell_everyone("{name} left. {@roll_call()}\n")
+  if edit @flight is some(flight) { flight.leave(name) }
+}
+
 pub fn Contest.act(edit self, name: Name, action: Action) fails Refusal {
-  require @has_member(name)
+  require @has_person(name)
   claim never panics
   claim succeeds == (old self).allows(name, action)
   claim if fails { self == old self }
@@ -172,7 +213,8 @@ fn Contest.start(edit self, name: Name, chosen_seed: Int?) fails Refusal {
   if @members.size < min_pilots { fail Refusal.too_few_pilots }
 
   seed = chosen_seed else Random.below(Int.max_value())
-  @flight = Flight(seed, @members.map(member => member.name))
+  computers = @members.filter(member => member.is_computer).map(member => member.name)
+  @flight = Flight(seed, @members.map(member => member.name), computers)
   sky = if chosen_seed is none { "an unknown sky" } else { "a sky of their choice, seed {seed}" }
   @tell_everyone("{name} launched the balloons into {sky}.\n{chart.legend}")
   @tell_everyone("You have {@turn_time} for each order, or else you hold.\n")
@@ -252,9 +294,14 @@ fn Contest.begin_turn(edit self) {
   claim @flight is some(flight)
     and every i, was in old @members { @members[i].is_shown(flight, was) }
 
+  edit flight = @flight else panic("a turn is part of a flight")
+  drops = report.marks(flight.play_computers())
   @deadline = Clock.monotonic() + @turn_time
-  flight = @flight else panic("a turn is part of a flight")
-  for edit member in @members { member.outbox.add(report.turn(flight.view(member.name))) }
+  for edit member in @members {
+    if member.is_computer { continue }
+    member.tell(drops)
+    member.tell(report.turn(flight.view(member.name)))
+  }
 }
 
 fn Contest.end_turn(edit self) {
@@ -278,7 +325,7 @@ fn Contest.land(edit self) {
 
   @deadline = none
   var flight = @flight.take() else panic("only a flight can land")
-  for mark in flight.drop_last_markers() { @tell_everyone(report.mark(mark)) }
+  @tell_everyone(report.marks(flight.drop_last_markers()))
   @tell_everyone(report.landing(flight.outcome() else panic("a flight lands when it's over")))
 }
 
@@ -288,15 +335,17 @@ fn Contest.view(self, name: Name) -> View fails Refusal {
   (@flight else fail Refusal.not_in_flight).view(name)
 }
 
-fn Contest.roll_call(self) -> Text { "Pilots: {@members.map(member => member.name).join(", ")}." }
+fn Contest.roll_call(self) -> Text {
+  "Pilots: {@members.map(member => member.label()).join(", ")}."
+}
 
-pub fn Contest.tell(edit self, name: Name, text: Str) { @members[@index_of(name)].outbox.add(text) }
+pub fn Contest.tell(edit self, name: Name, text: Str) { @members[@index_of(name)].tell(text) }
 
 fn Contest.tell_everyone(edit self, text: Str) {
   claim self == Contest { ..old self, members: @members } and @names() == old @names()
   claim every i, was in old @members { @members[i] == was.told(text) }
 
-  for edit member in @members { member.outbox.add(text) }
+  for edit member in @members { member.tell(text) }
 }
 
 fn Contest.tell_apart(edit self, name: Name, own: Str, rivals: Str) {
@@ -306,7 +355,7 @@ fn Contest.tell_apart(edit self, name: Name, own: Str, rivals: Str) {
   }
 
   for edit member in @members {
-    member.outbox.add(if member.name == name { own } else { rivals })
+    member.tell(if member.name == name { own } else { rivals })
   }
 }
 

@@ -9,21 +9,40 @@ test "a player who doesn't read is cut off, and the others aren't" {
   expect not contest.take_outbox("bob").is_last
 }
 
+test "a computer pilot is never waited for or sent anything, and goes with the last person" {
+  var contest = Contest(60s)
+  contest.join("ann")
+  contest.invite("robo")
+  contest.act("ann", :start(7))
+  contest.act("ann", :order(:hold))
+  expect contest.take_outbox("ann").text.contains("== Turn 2 of 24 ==")
+  expect not contest.has_output("robo")
+
+  contest.leave("ann")
+  expect contest.is_empty() and contest.flight is none and contest.deadline is none
+}
+
 type Player = ann | bob | cat
 
 type Event =
   | joins(Player)
   | leaves(Player)
+  | invites(Player)
+  | dismisses(Player)
   | acts(Player, Action)
   | all_order(Order)
   | time_runs_out
 
-// A player can leave or act only while they have a seat. Refusals are expected here.
+// Only a person with a seat can leave, invite or act. Refusals are expected here.
 fn Contest.apply(edit self, event: Event) {
   match event {
     :joins(player) => @join("{player.name}") catch Refusal(_) {}
-    :leaves(player) => if @has_member("{player.name}") { @leave("{player.name}") }
-    :acts(player, action) => if @has_member("{player.name}") {
+    :leaves(player) => if @has_person("{player.name}") { @leave("{player.name}") }
+    :invites(player) => if not @is_empty() {
+      @invite("{player.name}") catch Refusal(_) {}
+    }
+    :dismisses(player) => @dismiss("{player.name}") catch Refusal(_) {}
+    :acts(player, action) => if @has_person("{player.name}") {
       @act("{player.name}", action) catch Refusal(_) {}
     }
     :all_order(order) => for player in Player.all { @apply(:acts(player, :order(order))) }
@@ -33,18 +52,21 @@ fn Contest.apply(edit self, event: Event) {
 
 test "whatever players do, a turn waits only for someone who's there, and the flight lands" (
   seed: Int,
+  has_computer: Bool,
   events: List<Event>,
 ) {
   set_time_limit(120s)  // The claims about each outbox are checked at every call.
   var contest = Contest(60s)
   for player in Player.all { contest.apply(:joins(player)) }
+  if has_computer { contest.invite("robo") }
   contest.act("ann", :start(seed))
 
   for event in events {
     contest.apply(event)
+    expect contest.is_empty() == contest.members.all(member => member.is_computer)
     if contest.flight is some(flight) {
       awaited = flight.view(contest.members[0].name).pilots.filter(pilot => pilot.is_choosing)
-      expect not awaited.is_empty() and awaited.all(pilot => contest.has_member(pilot.name))
+      expect not awaited.is_empty() and awaited.all(pilot => contest.has_person(pilot.name))
     }
   }
 

@@ -27,10 +27,10 @@ spec fn Contest.names(self) -> [Name] { @members.map(member => member.name) }
 
 spec fn Contest.turns_flown(self) -> Int? { @flight?.turns_flown }
 
-// A claim can't call a method that edits, so it calls this in place of `Outbox.add`.
+// A claim can't call a method that edits, so it calls this in place of `Member.tell`.
 fn Member.told(self, text: Str) -> Member {
   var member = copy self
-  member.outbox.add(text)
+  member.tell(text)
   member
 }
 

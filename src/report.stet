@@ -134,16 +134,18 @@ pub fn mark(mark: Mark) -> Text {
   "{mark.pilot} dropped a marker {place} {mark.target.letter}, for {mark.points} points.\n"
 }
 
+pub fn marks(dropped: [Mark]) -> Text { dropped.map(each => mark(each)).join("") }
+
 pub fn landing(outcome: Outcome) -> Text {
   var text = "\n== Landed ==\n"
   for pilot in outcome.pilots.sorted_by(pilot => -pilot.score) {
-    marks = Target.all.map(target => {
+    cells = Target.all.map(target => {
       points = if pilot.marks[Int(target)] is some(scored) { "{scored}" } else { "-" }
       "{target.letter} {points.pad_end(3)}"
     })
 
     text.add(
-      " {pilot.name.pad_end(12)}  {marks.join("  ")}  {pilot.score} points{computer_tag(pilot)}\n"
+      " {pilot.name.pad_end(12)}  {cells.join("  ")}  {pilot.score} points{computer_tag(pilot)}\n"
     )
   }
 
