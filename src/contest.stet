@@ -6,6 +6,7 @@ import ./balloon { Order }
 import ./chart
 import ./command { Action, Name }
 import ./flight { Flight, View }
+import ./pilot { Mark }
 import ./refusal { Refusal }
 import ./report
 
@@ -264,7 +265,7 @@ fn Contest.end_turn_if_ready(edit self) {
   }
 
   flight = @flight else return
-  if flight.is_over() { @land() } else if flight.has_all_orders() { @end_turn() }
+  if not flight.has_turn_for_person() { @land() } else if flight.has_all_orders() { @end_turn() }
 }
 
 pub fn Contest.is_overdue(self, now: MonotonicTime) -> Bool {
@@ -312,12 +313,12 @@ fn Contest.end_turn(edit self) {
 
   edit flight = @flight else panic("a turn is part of a flight")
   flight.fly_turn()
-  if flight.is_over() { @land() } else { @begin_turn() }
+  if flight.has_turn_for_person() { @begin_turn() } else { @land() }
 }
 
 // The members stay together, and can start again.
 fn Contest.land(edit self) {
-  proved require @flight is some(flight) and flight.is_over()
+  proved require @flight is some(flight) and not flight.has_turn_for_person()
 
   // The scores aren't final until every marker that could still score is down.
   claim before Flight.outcome(landed) { landed.has_no_marker_to_drop() }
@@ -325,8 +326,19 @@ fn Contest.land(edit self) {
 
   @deadline = none
   var flight = @flight.take() else panic("only a flight can land")
+  @tell_everyone(report.marks(fly_the_rest(edit flight)))
   @tell_everyone(report.marks(flight.drop_last_markers()))
   @tell_everyone(report.landing(flight.outcome() else panic("a flight lands when it's over")))
+}
+
+// Flies the turns that are left when only computer pilots have markers, and returns their drops.
+fn fly_the_rest(edit flight: Flight) -> List<Mark> {
+  var marks = List<Mark>()
+  while not flight.is_over() {
+    if flight.has_all_orders() { flight.fly_turn() } else { marks += flight.play_computers() }
+  }
+
+  marks
 }
 
 fn Contest.view(self, name: Name) -> View fails Refusal {

@@ -22,6 +22,38 @@ test "a computer pilot is never waited for or sent anything, and goes with the l
   expect contest.is_empty() and contest.flight is none and contest.deadline is none
 }
 
+test "the computer pilots fly the rest as they would have with someone watching" {
+  transcripts = [false, true].map(is_watched => {
+    var contest = Contest(60s), transcript = ""
+    contest.join("ann")
+    contest.invite("robo")
+    contest.join("bob")
+    contest.act("ann", :start(8))
+
+    // Ann marks all three targets by turn 9, and bob only drifts.
+    for word in "burn burn burn drop hold drop vent burn hold vent drop".words() {
+      action: Action = if Order.from_name(word) is some(order) { :order(order) } else { :drop }
+      contest.act("ann", action)
+      if action != :drop { contest.act("bob", :order(:hold)) }
+    }
+
+    _ = contest.take_outbox("ann")
+    if not is_watched { contest.leave("bob") }
+    while is_watched and contest.flight is not none {
+      contest.act("bob", :order(:hold))
+      transcript.add(contest.take_outbox("ann").text)
+    }
+
+    transcript + contest.take_outbox("ann").text
+  })
+
+  expect not transcripts[0].contains("== Turn") and transcripts[1].contains("== Turn 24 of 24 ==")
+  drops = transcripts.map(
+    text => text.lines().filter(line => line.starts_with("robo dropped")).join("\n")
+  )
+  expect drops[0] == drops[1] and drops[0] != ""
+}
+
 type Player = ann | bob | cat
 
 type Event =

@@ -222,6 +222,11 @@ pub fn Flight.is_over(self) -> Bool {
   @turns_flown >= turn_count or not @pilots.any(pilot => pilot.is_competing())
 }
 
+// A person who's still here has a marker left, and a turn to use it in.
+pub fn Flight.has_turn_for_person(self) -> Bool {
+  @turns_flown < turn_count and @pilots.any(pilot => pilot.is_competing() and not pilot.is_computer)
+}
+
 // Carries out everyone's order at once.
 pub fn Flight.fly_turn(edit self) {
   claim @pilots.size == (old @pilots).size and @turns_flown == old @turns_flown + 1
