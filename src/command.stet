@@ -7,7 +7,13 @@ import ./refusal { Refusal }
 pub type Name = Text
   where 1 <= it.size <= 12, it.bytes.all(byte => byte is 'a'..='z' | '0'..='9' | '-' | '_')
 
-pub type Command = join(contest: Name, pilot: Name) | act(Action) | help | quit
+pub type Command =
+  | join(contest: Name, pilot: Name)
+  | invite(Name)
+  | dismiss(Name)
+  | act(Action)
+  | help
+  | quit
 
 // What a player can do once they're in a contest.
 pub type Action = start(seed: Int?) | order(Order) | drop | look | notebook
@@ -15,6 +21,8 @@ pub type Action = start(seed: Int?) | order(Order) | drop | look | notebook
 pub const help = """
   Commands:
     join CONTEST NAME  enter a contest, or open a new one
+    invite NAME        add a computer pilot to your contest
+    dismiss NAME       remove a computer pilot
     start [SEED]       launch everyone who has joined (2 to 8 pilots)
     burn               spend fuel now, to rise one layer on the following turn
     hold               do nothing this turn
@@ -31,6 +39,9 @@ pub fn parse(line: [u8]) -> Command fails Refusal {
   match text.words().list() {
     ["join", contest, pilot] => :join(parse_name(contest), parse_name(pilot))
     ["join", ..] => fail Refusal.bad_join
+    ["invite", name] => :invite(Name.of(name) else fail Refusal.bad_invite)
+    ["dismiss", name] => :dismiss(Name.of(name) else fail Refusal.bad_invite)
+    ["invite", ..] | ["dismiss", ..] => fail Refusal.bad_invite
     ["start"] => :act(:start(none))
     ["start", seed] => :act(:start(parse_seed(seed) else fail Refusal.bad_seed))
     ["burn"] => :act(:order(:burn))
@@ -56,4 +67,7 @@ expect parse("  JOIN Dawn  ann ") == :join("dawn", "ann")
 expect parse("join dawn") fails :bad_join
 expect parse("join dawn thirteen-long") fails :bad_join
 expect parse("join dawn a\u{1b}[2J") fails :bad_join
+expect parse("INVITE Robo") == :invite("robo")
+expect parse("dismiss twelve-chars") == :dismiss("twelve-chars")
+expect parse("dismiss a\u{1b}[2J") fails :bad_invite
 expect parse([0xff]) fails :unknown_command

@@ -101,11 +101,14 @@ test "a shutdown doesn't wait for an idle player" with scenarios {
   })
 }
 
+const too_few_pilots =
+  "error: a flight needs at least 2 pilots; `invite NAME` adds a computer pilot\n"
+
 test "a flight needs two pilots, and takes nobody on once it's in the air" with scenarios {
   with_server(() => {
     expect say("ann", "start").ends_with("error: join a contest first, with `join CONTEST NAME`\n")
     gather("dawn", ["ann"])
-    expect say("ann", "start") == "error: a flight needs at least 2 pilots\n"
+    expect say("ann", "start") == too_few_pilots
     expect say("ann", "burn").starts_with("error: the balloons haven't launched")
 
     gather("dawn", ["bob"])
@@ -539,5 +542,179 @@ test "contests don't hear each other, and each keeps its own time" with scenario
     expect receive("ann").starts_with("Time's up.") and receive("cat") == ""
     wait(30s)
     expect receive("cat").starts_with("Time's up.")
+  })
+}
+
+test "a computer pilot counts toward the two that a flight needs" with scenarios {
+  with_server(() => {
+    gather("dawn", ["ann"])
+    help = say("ann", "help")
+    expect help.contains("\n  invite NAME ") and help.contains("\n  dismiss NAME ")
+    expect say("ann", "start") == too_few_pilots
+    expect say("ann", "invite Robo") == "robo joined. Pilots: ann, robo (computer).\n"
+    expect say("ann", "dismiss robo") == "robo left. Pilots: ann.\n"
+    expect say("ann", "start") == too_few_pilots
+  })
+}
+
+test "inviting and dismissing are refused for a bad name, or from outside" with scenarios {
+  with_server(() => {
+    gather("dawn", ["ann"])
+    _ = say("ann", "invite robo")
+    _ = receive("new")
+    for (pilot, line) in [
+      ("ann", "invite robo"),
+      ("ann", "invite ann"),
+      ("new", "join dawn robo"),
+    ] {
+      expect say(pilot, line) == "error: that name is taken in this contest\n"
+    }
+
+    for line in ["dismiss ann", "dismiss zed"] {
+      expect say("ann", line) == "error: no computer pilot has that name\n"
+    }
+
+    for line in ["invite", "dismiss a b", "invite thirteen-long"] {
+      expect say("ann", line)
+        == "error: say `invite NAME` or `dismiss NAME`, with 1 to 12 letters, digits, - or _\n"
+    }
+
+    for line in ["invite zed", "dismiss robo"] {
+      expect say("new", line) == "error: join a contest first, with `join CONTEST NAME`\n"
+    }
+  })
+}
+
+test "computer pilots take seats, and any person can dismiss one" with scenarios {
+  with_server(() => {
+    gather("dawn", ["ann"])
+    for number in 1..=7 { _ = say("ann", "invite c{number}") }
+    full = "error: that contest already has 8 pilots\n"
+    expect say("ann", "invite c8") == full and say("bob", "join dawn bob").ends_with(full)
+
+    _ = say("ann", "dismiss c3")
+    expect say("bob", "join dawn bob").starts_with("bob joined.")
+    _ = receive("ann")
+    notice = "c1 left. Pilots: ann, c2 (computer), c4 (computer), c5 (computer), c6 (computer),"
+      + " c7 (computer), bob.\n"
+    expect say("bob", "dismiss c1") == notice and receive("ann") == notice
+  })
+}
+
+// Seats robo beside ann, and returns what she's told at the launch.
+fn launch_with_robo(seed: Int) -> Text {
+  gather("dawn", ["ann"])
+  _ = say("ann", "invite robo")
+  say("ann", "start {seed}")
+}
+
+test "nobody waits for a computer pilot, or changes the seats in the air" with scenarios {
+  with_server(() => {
+    first_turn = launch_with_robo(7)
+    expect first_turn.contains(
+      "\n 2 robo          10,13  middle  launching    0 points  (computer)\n"
+    )
+    expect first_turn.ends_with("\nYour order? (burn, hold, vent)\n")
+    for line in ["invite zed", "dismiss robo"] {
+      expect say("ann", line) == "error: that contest is in the air; wait for it to land\n"
+    }
+
+    second_turn = say("ann", "hold")
+    expect second_turn.starts_with("You chose to hold.\n\n== Turn 2 of 24 ==\n")
+    expect second_turn.contains("\n 1 ann           11,13 ")
+    expect not (first_turn + second_turn).contains("robo has chosen.")
+  })
+}
+
+test "a computer pilot stays seated, and flies the same flight again" with scenarios {
+  with_server(() => {
+    flight = launch_with_robo(7) + follow("hold ".repeat(24), ["ann"])
+    rows = after(flight, "== Landed ==\n").lines()[..2]
+    expect rows[0].starts_with(" robo ") and rows[0].ends_with(" points  (computer)")
+    expect rows[1] == " ann           A -    B -    C -    0 points"
+    expect flight.contains("\nrobo wins!\n")
+    expect say("ann", "start 7") + follow("hold ".repeat(24), ["ann"]) == flight
+  })
+}
+
+// On seed 8, these commands mark B and A, and a drop then marks C in turn 9.
+const route_to_last_marker = "burn burn burn drop hold drop vent burn hold vent"
+
+// The text is just robo's drops, and then a landing at which ann has all of that route's points.
+fn expect_drops_and_landing(text: Str) {
+  (drops, result) = text.cut_text("\n== Landed ==\n")
+  expect drops.lines().all(line => line.starts_with("robo dropped a marker "))
+  expect result is some(rows) and rows.contains(" ann           A 20   B 40   C 70   130 points\n")
+}
+
+test "a computer pilot flies the rest at once after the last person's last marker" with scenarios {
+  with_server(() => {
+    _ = launch_with_robo(8)
+    expect follow(route_to_last_marker, ["ann"]).contains("== Turn 9 of 24 ==")
+    (own_drop, rest) = say("ann", "drop").cut('\n')
+    expect own_drop == "ann dropped a marker 1 square from C, for 70 points."
+    expect_drops_and_landing(rest else panic("nothing follows the drop"))
+  })
+}
+
+test "a computer pilot flies the rest at once when the last person with a marker leaves"
+    with scenarios {
+  with_server(() => {
+    gather("dawn", ["ann", "bob"])
+    for line in ["invite robo", "start 8"] { _ = say("ann", line) }
+    for command in route_to_last_marker.words() {
+      _ = say("ann", command)
+      if command != "drop" { _ = say("bob", "hold") }
+    }
+
+    expect say("ann", "drop").ends_with("ann dropped a marker 1 square from C, for 70 points.\n")
+    wait(50s)
+    expect receive("ann") == ""
+
+    _ = say("bob", "quit")
+    (notice, rest) = receive("ann").cut('\n')
+    expect notice == "bob left. Pilots: ann, robo (computer)."
+    expect_drops_and_landing(rest else panic("nothing follows the notice"))
+  })
+}
+
+test "computer pilots don't keep a contest alive" with scenarios {
+  lines: List<Text> = each(["invite robo", "quit"], ["invite robo", "start", "quit"])
+  with_server(() => {
+    gather("dawn", ["ann"])
+    for line in lines { _ = say("ann", line) }
+    expect say("new", "join dawn robo").ends_with("\nrobo joined. Pilots: robo.\n")
+  })
+}
+
+test "a person beside a computer pilot gets the whole time for each turn" with scenarios {
+  with_server(() => {
+    _ = launch_with_robo(7)
+    wait(59s)
+    expect receive("ann") == ""
+    wait(2s)
+    expect receive("ann").starts_with("Time's up. Anyone who hasn't chosen holds.\n\n== Turn 2 of")
+  })
+}
+
+test "of those who invite and join at once, just one gets the last seat" with scenarios {
+  with_server(() => {
+    gather("dawn", ["ann", "bob"])
+    for number in 1..=5 { _ = say("ann", "invite c{number}") }
+    lines = [("ann", "invite c6"), ("bob", "invite c7"), ("cat", "join dawn cat")]
+    replies = simulate(only: [], () => tasks.map(lines, ((pilot, line)) => say(pilot, line)))
+    expect replies.count(reply => reply.contains("error: that contest already has 8 pilots\n")) == 2
+  })
+}
+
+test "a dismissal that races the launch either comes first or is refused" with scenarios {
+  with_server(() => {
+    gather("dawn", ["ann", "bob"])
+    _ = say("ann", "invite robo")
+    lines = [("ann", "start 7"), ("bob", "dismiss robo")]
+    replies = simulate(only: [], () => tasks.map(lines, ((pilot, line)) => say(pilot, line)))
+    expect replies[1].contains("robo left.")
+      != replies[1].contains("error: that contest is in the air")
+    expect replies[1].contains("robo left.") != say("ann", "look").contains("(computer)")
   })
 }

@@ -5,10 +5,11 @@ pub table Refusal  | message: Str {
   already_joined   | "you're already in a contest"
   name_taken       | "that name is taken in this contest"
   contest_full     | "that contest already has 8 pilots"
+  bad_invite       | "say `invite NAME` or `dismiss NAME`, with 1 to 12 letters, digits, - or _"
   no_such_computer | "no computer pilot has that name"
   not_joined       | "join a contest first, with `join CONTEST NAME`"
   bad_seed         | "say `start`, or `start SEED` with a whole number from 0 to 9223372036854775807"
-  too_few_pilots   | "a flight needs at least 2 pilots"
+  too_few_pilots   | "a flight needs at least 2 pilots; `invite NAME` adds a computer pilot"
   in_flight        | "that contest is in the air; wait for it to land"
   not_in_flight    | "the balloons haven't launched; say `start` when everyone is here"
   already_ordered  | "you've given your order for this turn, and it's final"

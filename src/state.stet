@@ -70,6 +70,20 @@ fn changes_to(contest: Name) -> tasks.Notify { contest_changed.derive_from_text(
 
 pub fn Seat.changes(self) -> tasks.Notify { changes_to(@contest) }
 
+pub fn Seat.invite(self, name: Name) fails Refusal {
+  shared_state.change(Shared, (state, tx) => {
+    state.contests.at_to_edit(@contest).invite(name)
+    tx.wake_all(@changes())
+  })
+}
+
+pub fn Seat.dismiss(self, name: Name) fails Refusal {
+  shared_state.change(Shared, (state, tx) => {
+    state.contests.at_to_edit(@contest).dismiss(name)
+    tx.wake_all(@changes())
+  })
+}
+
 pub fn Seat.act(self, action: Action) fails Refusal {
   shared_state.change(Shared, (state, tx) => {
     state.contests.at_to_edit(@contest).act(@pilot, action)

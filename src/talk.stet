@@ -33,7 +33,7 @@ fn wait_for_join(edit connection: listener.Connection) -> Seat? {
     {
       match command.parse(line) {
         :join(contest, pilot) => return state.join(contest, pilot)
-        :act(_) => fail Refusal.not_joined
+        :invite(_) | :dismiss(_) | :act(_) => fail Refusal.not_joined
         :help => connection.send(command.help)
         :quit => return none
       }
@@ -57,6 +57,8 @@ fn play(edit connection: listener.Connection, seat: Seat) {
     {
       match command.parse(line) {
         :join(_, _) => fail Refusal.already_joined
+        :invite(name) => seat.invite(name)
+        :dismiss(name) => seat.dismiss(name)
         :act(action) => seat.act(action)
         :help => seat.tell(command.help)
         :quit => return
