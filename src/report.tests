@@ -1,14 +1,18 @@
 // Plays whole flights, and compares what each player reads with a plain model that's written from
 // README.md. The model takes the seed's winds and targets, and none of the game's rules.
 import random
+import ./computer
 import ./contest { Contest }
 import ./course { Course }
+import ./flight { Flight }
 import ./sky { Sky, Wind }
+import ./command { Name }
 
 data PlainPilot {
   name: Text,
   x: Int,
   y: Int,
+  is_computer: Bool,
   layer: Int = 3,
   fuel: Int = 10,
   is_rising: Bool = false,
@@ -80,9 +84,13 @@ fn PlainPilot.drop(edit self, layout: Course) -> Text? {
 
 fn band_name(layer: Int) -> Str { ["low", "middle", "high"][(layer - 1) / 2] }
 
+fn PlainPilot.tag(self) -> Str {
+  if @is_computer { " (computer)" } else { "" }
+}
+
 fn PlainPilot.row(self, number: Int) -> Text {
   left = if @has_left { " (left)" } else { "" }
-  "{number} {@name} {@x},{@y} {band_name(@layer)} {@drift} {@score()} points{left}"
+  "{number} {@name} {@x},{@y} {band_name(@layer)} {@drift} {@score()} points{left}{@tag()}"
 }
 
 fn PlainPilot.scorecard(self) -> Text {
@@ -90,7 +98,7 @@ fn PlainPilot.scorecard(self) -> Text {
     if @points.get(letter) is some(points) { "{letter} {points}" } else { "{letter} -" }
   })
 
-  "{@name} {marks.join(" ")} {@score()} points"
+  "{@name} {marks.join(" ")} {@score()} points{@tag()}"
 }
 
 fn PlainPilot.bearing(self, target: Target, spot: Position) -> Text {
@@ -165,25 +173,59 @@ fn expect_true_notebook(text: Str, air: Sky) {
 // A pilot with no order is silent, and the turn then runs out of time.
 data Move { order: Order?, tries_to_drop: Bool }
 
-// The real contest and the model, side by side. `news` is what everyone should read next.
+// The real contest and the model, side by side. `news` is what everyone should read next. `twin`
+// is the same flight with a person in every seat, and the model's computer pilots choose from what
+// those people would see.
 type Game {
   real: Contest,
+  twin: Flight,
   air: Sky,
   layout: Course,
   pilots: List<PlainPilot>,
   news: List<Text> = [],
 }
 
-fn Game.new(seed: Int, names: [Text]) -> Game {
+fn Game.new(seed: Int, names: [Text], computers: [Text] = []) -> Game {
   var rng = random.new(seed), real = Contest(60s)
   air = Sky.generate(edit rng)
   layout = Course.generate(edit rng)
-  for name in names { real.join(name) }
+  for name in names {
+    if computers.has(name) { real.invite(name) } else { real.join(name) }
+  }
+
   real.act(names[0], :start(seed))
   for name in names { _ = real.take_outbox(name) }
 
-  pilots = names.map(name => PlainPilot { name, x: layout.launch.x, y: layout.launch.y })
-  Game { real, air, layout, pilots }
+  pilots = names.map(name => PlainPilot {
+    name,
+    x: layout.launch.x,
+    y: layout.launch.y,
+    is_computer: computers.has(name),
+  })
+
+  Game { real, twin: Flight(seed, names.map(name => Name(name))), air, layout, pilots }
+}
+
+fn Game.advice(self, index: Size) -> computer.Move {
+  computer.choose(@twin.view(@pilots[index].name), index)
+}
+
+// The real contest has done this by itself.
+fn Game.play_computers(edit self) {
+  for index in 0..@pilots.size {
+    if not @pilots[index].is_computer or not @pilots[index].is_playing() { continue }
+    move = @advice(index)
+    edit pilot = @pilots[index]
+    if move.drops {
+      @news.push(pilot.drop(@layout) else panic("a computer pilot's drop scores"))
+      _ = @twin.drop_marker(pilot.name)
+    }
+
+    if not pilot.is_playing() { continue }
+    expect pilot.can(move.order)
+    pilot.order = move.order
+    @twin.give_order(pilot.name, move.order)
+  }
 }
 
 fn Game.play(edit self, index: Size, move: Move) {
@@ -193,6 +235,7 @@ fn Game.play(edit self, index: Size, move: Move) {
   if move.tries_to_drop {
     if pilot.drop(@layout) is some(notice) {
       @real.act(pilot.name, :drop)
+      _ = @twin.drop_marker(pilot.name)
       @news.push(notice)
     } else {
       expect @real.act(pilot.name, :drop) fails _
@@ -202,6 +245,7 @@ fn Game.play(edit self, index: Size, move: Move) {
   order = move.order else return
   if pilot.can(order) {
     @real.act(pilot.name, :order(order))
+    @twin.give_order(pilot.name, order)
     pilot.order = order
     @news.push("{pilot.name} chose to {order.name}.")
   } else {
@@ -211,8 +255,9 @@ fn Game.play(edit self, index: Size, move: Move) {
 
 fn Game.leave(edit self, index: Size) {
   @real.leave(@pilots[index].name)
+  @twin.leave(@pilots[index].name)
   @pilots[index].has_left = true
-  names = @pilots.filter(pilot => not pilot.has_left).map(pilot => pilot.name)
+  names = @pilots.filter(pilot => not pilot.has_left).map(pilot => "{pilot.name}{pilot.tag()}")
   @news.push("{@pilots[index].name} left. Pilots: {names.join(", ")}.")
 }
 
@@ -223,13 +268,14 @@ fn Game.end_turn(edit self) {
   }
 
   for edit pilot in @pilots { pilot.fly(@air) }
+  @twin.fly_turn()
 }
 
-// Takes the news, as each pilot who's still there should read it.
+// Takes the news, as each person who's still there should read it.
 fn Game.take_news(edit self) -> List<(PlainPilot, List<Text>)> {
   news = replace(edit @news, [])
   @pilots
-    .filter(pilot => not pilot.has_left)
+    .filter(pilot => not pilot.has_left and not pilot.is_computer)
     .map(
       pilot => (
         pilot,
@@ -338,4 +384,53 @@ test "players read just what a plain model says that they should" (
     game.end_turn()
     if turn < 23 { game.expect_turn(turn + 2) } else { game.expect_landing(seed) }
   }
+}
+
+type ComputerCount = Int where 1 <= it <= 6
+
+// Ann flies as well as a computer pilot, so she often runs out of markers. Bob keeps his, but may
+// leave. Returns how many turns the computer pilots flew by themselves.
+fn fly_beside_computers(
+  seed: Int,
+  count: ComputerCount,
+  bobs_orders: [Order?; 24],
+  leaves_at: Turn,
+) -> Int {
+  bob = count + 1
+  var game = Game(seed, rival_names[..bob] + ["bob"], computers: rival_names[1..bob]), unseen = 0
+  for turn, bobs_order in bobs_orders {
+    game.play_computers()
+    if game.pilots.any(pilot => pilot.is_playing() and not pilot.is_computer) {
+      if turn > 0 { game.expect_turn(turn + 1) }
+      advice = game.advice(0)
+      game.play(0, Move { order: advice.order, tries_to_drop: advice.drops })
+      if turn == leaves_at { game.leave(bob) }
+      game.play(bob, Move { order: bobs_order, tries_to_drop: false })
+    } else {
+      unseen += 1
+    }
+
+    if not game.pilots.any(pilot => pilot.is_playing()) { break }
+    game.end_turn()
+  }
+
+  game.expect_landing(seed)
+  unseen
+}
+
+test "people read just what the model says that they should, beside computer pilots" (
+  seed: Int,
+  count: ComputerCount,
+  bobs_orders: [Order?; 24],
+  leaves_at: Turn,
+) {
+  set_time_limit(120s)  // Each computer pilot's every move is worked out twice.
+  _ = fly_beside_computers(seed, count, bobs_orders, leaves_at)
+}
+
+test "the model agrees when the computer pilots fly the rest" {
+  set_time_limit(120s)
+  unseen =
+    List.filled_by(10, seed => fly_beside_computers(seed, 3, [:hold; 24], leaves_at: 2 * seed))
+  expect unseen.count(turns => turns > 0) >= 2
 }
