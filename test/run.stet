@@ -4,30 +4,9 @@ import exec
 import net
 import settings
 import tasks
-import server/listener
+import ./player { Player }
 
 const contest_count = 100
-
-unique type Player { socket: net.Conn, connection: listener.Connection }
-
-fn Player.new(port: net.Port) -> Player {
-  socket = net.connect("127.0.0.1", port)
-  connection = listener.wrap_outgoing(socket.id(), 60s)
-  Player { socket, connection }
-}
-
-fn Player.say(edit self, line: Str) {
-  @connection.send("{line}\n")
-  @connection.flush()
-}
-
-fn Player.read_until(edit self, prefix: Str) {
-  loop {
-    line = @connection.read_line(1_000)
-    if line.starts_with(prefix) { return }
-    if line.starts_with("error") or line.starts_with("Time's up") { panic("{line.utf8_lossy()}") }
-  }
-}
 
 fn gather(port: net.Port, contest: Int) -> List<Player> {
   var players = List<Player>()
