@@ -9,6 +9,7 @@ import ./course { Target, points_at }
 import ./flight { View, turn_count }
 import ./land { Position, Region }
 import ./notebook { Notebook }
+import ./pilot { Move }
 import ./sky { Sky, band_of, top_layer }
 
 // The time that a choice takes is in proportion to each of these three.
@@ -19,12 +20,13 @@ const route_turns = 8
 // Points count for this much less with each turn that they're away, since the route is a guess.
 const discount = 0.88
 
-// A pilot who drops a marker does that first.
-pub data Move { drops: Bool, order: Order }
-
 data Plan { order: Order, value: F64 }
 
 pub fn choose(view: View, seat: Size) -> Move uses nothing {
+  claim never panics
+  claim terminates
+  claim view.own.can_make(result, view.course)
+
   // Each seat imagines different skies, so that computer pilots go their own ways. No flight has
   // a negative seed, so none of these skies is a flight's by being drawn from the same numbers.
   luck = random.stream(-1 - seat, view.turns_flown)
@@ -48,6 +50,9 @@ pub fn choose(view: View, seat: Size) -> Move uses nothing {
 
 // Every order meets the same skies and the same routes, so that luck doesn't choose between them.
 fn best_plan(view: View, targets: [Position], luck: random.Rng) -> Plan {
+  require targets.size <= 3
+  claim view.own.balloon.obstacle_to(result.order) is none
+
   var best = Plan { order: :hold, value: value_of(:hold, view, targets, luck) }
   for order in [Order.vent, :burn] {
     if view.own.balloon.obstacle_to(order) is not none { continue }

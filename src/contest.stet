@@ -5,7 +5,7 @@ part contest_terms
 import ./balloon { Order }
 import ./chart
 import ./command { Action, Name }
-import ./flight { Flight, View }
+import ./flight { Flight, View, turn_count }
 import ./pilot { Mark }
 import ./refusal { Refusal }
 import ./report
@@ -48,16 +48,20 @@ pub type Contest {
   claim every i in 0..@members.size {
     every j in 0..i { @members[i].name != @members[j].name }
   }
-  // Every member flies in the flight, and only a flight has a deadline.
+  // Computer pilots never have a contest to themselves.
+  claim @members.is_empty() or any member in @members { not member.is_computer }
+  // Every member flies in the flight, as what they are, and only a flight has a deadline.
   claim if @flight is some(flight) {
-    every member in @members { flight.has_pilot(member.name) }
+    every member in @members {
+      flight.has_pilot(member.name) and flight.has_computer(member.name) == member.is_computer
+    }
   } else {
     @deadline is none
   }
+  // A deadline is for one of the 24 turns.
+  claim if @deadline is not none and @flight is some(flight) { flight.turns_flown < turn_count }
   // Seats change only by joining, leaving, inviting and dismissing.
-  claim every method except [join, invite, seat, leave, dismiss, unseat] {
-    @names() == old @names()
-  }
+  claim every method except [join, invite, seat, leave, dismiss] { @has_seats_of(old self) }
   // Nothing leaves a flight stuck.
   claim every method {
     if (old self).is_live() { @is_live() }
@@ -95,17 +99,23 @@ pub fn Contest.join(edit self, name: Name) fails Refusal {
   claim never panics
   claim succeeds == (old @flight is none and not (old @names()).has(name) and old @members.size < 8)
   claim if succeeds { @names() == old @names() + [name] } else { self == old self }
+  claim if succeeds { @seats() == old @seats() + [(name, false)] }
 
   @seat(Member { name })
 }
 
 pub fn Contest.invite(edit self, name: Name) fails Refusal {
   require not @is_empty()
+  claim never panics
+  claim succeeds == (old @flight is none and not (old @names()).has(name) and old @members.size < 8)
+  claim if succeeds { @seats() == old @seats() + [(name, true)] } else { self == old self }
 
   @seat(Member { name, is_computer: true })
 }
 
 fn Contest.seat(edit self, member: Member) fails Refusal {
+  proved require not member.is_computer or not @is_empty()
+
   if @flight is not none { fail Refusal.in_flight }
   if @has_member(member.name) { fail Refusal.name_taken }
   if @members.size >= max_pilots { fail Refusal.contest_full }
@@ -114,17 +124,34 @@ fn Contest.seat(edit self, member: Member) fails Refusal {
 }
 
 pub fn Contest.dismiss(edit self, name: Name) fails Refusal {
+  claim never panics
+  claim succeeds == (old @flight is none and (old @seats()).has((name, true)))
+  claim if fails { self == old self }
+
+  // Only that computer pilot loses its seat, and never a person.
+  claim if succeeds {
+    every other: Name {
+      @has_person(other) == (old self).has_person(other)
+        and @names().has(other) == ((old @names()).has(other) and other != name)
+    }
+  }
+
   if @flight is not none { fail Refusal.in_flight }
   if not @has_member(name) or @has_person(name) { fail Refusal.no_such_computer }
-  @unseat(name)
+  @members.retain(member => member.name != name)
+  @tell_everyone("{name} left. {@roll_call()}\n")
 }
 
 pub fn Contest.leave(edit self, name: Name) {
   require @has_person(name)
   claim never panics
 
-  // Only this player loses their seat.
+  // Only this player loses their seat, unless the rest are all computer pilots.
   claim every other: Name {
+    @has_person(other) == ((old self).has_person(other) and other != name)
+  }
+
+  claim @is_empty() or every other: Name {
     @names().has(other) == ((old @names()).has(other) and other != name)
   }
 
@@ -136,14 +163,10 @@ pub fn Contest.leave(edit self, name: Name) {
     return
   }
 
-  @unseat(name)
-  @end_turn_if_ready()
-}
-
-fn Contest.unseat(edit self, name: Name) {
   @members.retain(member => member.name != name)
   @tell_everyone("{name} left. {@roll_call()}\n")
   if edit @flight is some(flight) { flight.leave(name) }
+  @end_turn_if_ready()
 }
 
 pub fn Contest.act(edit self, name: Name, action: Action) fails Refusal {
@@ -181,14 +204,21 @@ pub fn Contest.act(edit self, name: Name, action: Action) fails Refusal {
 
   // An order tells rivals that the pilot has chosen, and not what.
   claim if succeeds and action is :order(_) {
-    every i, was in old @members {
-      if was.name != name { @has_told(old self, i, "{name} has chosen.\n") }
+    if @has_begun_turn_since(old self) {
+      last Flight.play_computers returned drops and every i, was in old @members {
+        if was.name != name { @has_told(old self, i, "{name} has chosen.\n", drops) }
+      }
+    } else {
+      every i, was in old @members {
+        if was.name != name { @has_told(old self, i, "{name} has chosen.\n", []) }
+      }
     }
   }
 
   // No player can cut a rival's turn short.
   claim before Flight.fly_turn(flight) { flight.has_all_orders() }
 
+  prove @members.find_where(member => member.name == name) is not none
   match action {
     :start(seed) => @start(name, seed)
     :order(order) => @give_order(name, order)
@@ -202,7 +232,7 @@ pub fn Contest.act(edit self, name: Name, action: Action) fails Refusal {
 // about a chosen one.
 fn Contest.start(edit self, name: Name, chosen_seed: Int?) fails Refusal {
   // Unless a seed was chosen, each flight gets a new one, drawn from too many to search.
-  claim before Flight.new(seed, _) {
+  claim before Flight.new(seed, _, _) {
     if chosen_seed is some(chosen) {
       seed == chosen
     } else {
@@ -215,7 +245,11 @@ fn Contest.start(edit self, name: Name, chosen_seed: Int?) fails Refusal {
 
   seed = chosen_seed else Random.below(Int.max_value())
   computers = @members.filter(member => member.is_computer).map(member => member.name)
+  prove every member in @members { computers.has(member.name) == member.is_computer }
   @flight = Flight(seed, @members.map(member => member.name), computers)
+  prove @flight is some(launched)
+    and launched.is_waiting_for_person()
+    and launched.is_flown_by(@names())
   sky = if chosen_seed is none { "an unknown sky" } else { "a sky of their choice, seed {seed}" }
   @tell_everyone("{name} launched the balloons into {sky}.\n{chart.legend}")
   @tell_everyone("You have {@turn_time} for each order, or else you hold.\n")
@@ -223,15 +257,24 @@ fn Contest.start(edit self, name: Name, chosen_seed: Int?) fails Refusal {
 }
 
 fn Contest.give_order(edit self, name: Name, order: Order) fails Refusal {
-  proved require @has_member(name)
+  proved require @has_person(name)
+  claim before Flight.fly_turn(flight) { flight.has_order(name, order) and flight.has_all_orders() }
   claim if succeeds {
-    every i, was in old @members {
-      if was.name != name { @has_told(old self, i, "{name} has chosen.\n") }
+    if @has_begun_turn_since(old self) {
+      last Flight.play_computers returned drops and every i, was in old @members {
+        if was.name != name { @has_told(old self, i, "{name} has chosen.\n", drops) }
+      }
+    } else {
+      every i, was in old @members {
+        if was.name != name { @has_told(old self, i, "{name} has chosen.\n", []) }
+      }
     }
   }
 
   edit flight = @flight else fail Refusal.not_in_flight
+  prove not flight.has_computer(name)
   flight.give_order(name, order)
+  prove flight.has_competing_person()
   @tell_apart(name, own: "You chose to {order.name}.\n", rivals: "{name} has chosen.\n")
   @end_turn_if_ready()
 }
@@ -241,26 +284,36 @@ fn Contest.drop_marker(edit self, name: Name) fails Refusal {
   claim if succeeds {
     last Flight.drop_marker(_, dropper) returned mark
       and dropper == name
-      and every i in 0..@members.size { @has_told(old self, i, report.mark(mark)) }
+      and if @has_begun_turn_since(old self) {
+        last Flight.play_computers returned drops
+          and every i in 0..@members.size { @has_told(old self, i, report.mark(mark), drops) }
+      } else {
+        every i in 0..@members.size { @has_told(old self, i, report.mark(mark), []) }
+      }
   }
 
   edit flight = @flight else fail Refusal.not_in_flight
   mark = flight.drop_marker(name)
   @tell_everyone(report.mark(mark))
   @end_turn_if_ready()
-
-  // This step makes the proof quicker and steadier.
-  prove every i in 0..@members.size { @has_told(old self, i, report.mark(mark)) }
 }
 
 fn Contest.end_turn_if_ready(edit self) {
-  claim if (old self).is_in_step() { @is_live() }
-  claim @names() == old @names()
+  claim never panics
+  claim before Flight.fly_turn(ready) {
+    ready.has_all_orders()
+      and old @flight is some(was)
+      and if was.has_competing_person() { ready == was }
+  }
+
+  claim if (old self).is_in_step() and (old self).has_computer_orders() { @is_live() }
+  claim @has_seats_of(old self)
   claim if @flight is some(flight) {
     if @turns_flown() == old @turns_flown() {
       self == old self
     } else {
-      every i, was in old @members { @members[i].is_shown(flight, was) }
+      last Flight.play_computers returned drops
+        and every i, was in old @members { @members[i].is_shown(flight, was, drops) }
     }
   }
 
@@ -273,8 +326,7 @@ pub fn Contest.is_overdue(self, now: MonotonicTime) -> Bool {
 }
 
 pub fn Contest.end_turn_if_overdue(edit self, now: MonotonicTime) {
-  // The exception is the count of turns overflowing, which `is_live` keeps under 24.
-  claim never panics except [Flight.fly_turn]
+  claim never panics
 
   // At its deadline a turn is flown, whoever is silent. Until then nothing happens.
   claim if old @deadline is some(deadline) and now >= deadline {
@@ -289,11 +341,20 @@ pub fn Contest.end_turn_if_overdue(edit self, now: MonotonicTime) {
 }
 
 fn Contest.begin_turn(edit self) {
-  proved require @flight is not none
+  proved require @turns_flown() is some(flown) and flown < turn_count
+  claim never panics
+  claim if old @flight is some(was)
+      and was.is_flown_by(old @names())
+      and was.is_waiting_for_person() {
+    @is_live()
+  }
+
   claim last Clock.monotonic() returned now and @deadline == now + @turn_time
-  claim @deadline is not none and @flight == old @flight and @names() == old @names()
+  claim @deadline is not none and @turns_flown() == old @turns_flown() and @has_seats_of(old self)
   claim @flight is some(flight)
-    and every i, was in old @members { @members[i].is_shown(flight, was) }
+    and flight.has_computer_orders()
+    and last Flight.play_computers returned drops
+    and every i, was in old @members { @members[i].is_shown(flight, was, drops) }
 
   edit flight = @flight else panic("a turn is part of a flight")
   drops = report.marks(flight.play_computers())
@@ -306,11 +367,22 @@ fn Contest.begin_turn(edit self) {
 }
 
 fn Contest.end_turn(edit self) {
-  proved require @flight is not none
+  proved require @turns_flown() is some(flown) and flown < turn_count
+  claim never panics
+  claim before Flight.fly_turn(ready) {
+    old @flight is some(was)
+      and (ready == was or (ready.has_all_orders() and not was.has_competing_person()))
+  }
+
   claim if (old self).is_in_step() { @is_live() }
   claim @flight is none or (old @turns_flown() is some(flown) and @turns_flown() == flown + 1)
-  claim @names() == old @names()
+  claim @has_seats_of(old self)
+  claim if @flight is some(flight) {
+    last Flight.play_computers returned drops
+      and every i, was in old @members { @members[i].is_shown(flight, was, drops) }
+  }
 
+  @deadline = none
   edit flight = @flight else panic("a turn is part of a flight")
   flight.fly_turn()
   if flight.has_turn_for_person() { @begin_turn() } else { @land() }
@@ -322,7 +394,12 @@ fn Contest.land(edit self) {
 
   // The scores aren't final until every marker that could still score is down.
   claim before Flight.outcome(landed) { landed.has_no_marker_to_drop() }
-  claim @flight is none and @deadline is none and @names() == old @names()
+  claim before Flight.fly_turn(ready) {
+    ready.has_all_orders() and old @flight is some(was) and not was.has_competing_person()
+  }
+
+  claim never panics
+  claim @flight is none and @deadline is none and @has_seats_of(old self)
 
   @deadline = none
   var flight = @flight.take() else panic("only a flight can land")
@@ -333,8 +410,20 @@ fn Contest.land(edit self) {
 
 // Flies the turns that are left when only computer pilots have markers, and returns their drops.
 fn fly_the_rest(edit flight: Flight) -> List<Mark> {
+  proved require not flight.has_turn_for_person()
+  claim never panics
+  claim terminates
+  claim flight.is_over()
+  claim before Flight.fly_turn(ready) {
+    ready.has_all_orders() and not ready.has_turn_for_person() and not (old flight).is_over()
+  }
+
   var marks = List<Mark>()
   while not flight.is_over() {
+    invariant not flight.has_turn_for_person()
+    invariant if (old flight).is_over() { flight.is_over() }
+    decreases (turn_count - flight.turns_flown, Int(not flight.has_all_orders()))
+
     if flight.has_all_orders() { flight.fly_turn() } else { marks += flight.play_computers() }
   }
 
@@ -354,14 +443,14 @@ fn Contest.roll_call(self) -> Text {
 pub fn Contest.tell(edit self, name: Name, text: Str) { @members[@index_of(name)].tell(text) }
 
 fn Contest.tell_everyone(edit self, text: Str) {
-  claim self == Contest { ..old self, members: @members } and @names() == old @names()
+  claim self == Contest { ..old self, members: @members } and @has_seats_of(old self)
   claim every i, was in old @members { @members[i] == was.told(text) }
 
   for edit member in @members { member.tell(text) }
 }
 
 fn Contest.tell_apart(edit self, name: Name, own: Str, rivals: Str) {
-  claim self == Contest { ..old self, members: @members } and @names() == old @names()
+  claim self == Contest { ..old self, members: @members } and @has_seats_of(old self)
   claim every i, was in old @members {
     @members[i] == was.told(if was.name == name { own } else { rivals })
   }

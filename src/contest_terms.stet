@@ -1,9 +1,14 @@
 // The terms that contest.stet's claims use. Nothing here runs.
 part of contest
 
-// A flight in the air has a deadline and turns to fly, and is waiting for someone who's still here.
+// A flight in the air has a deadline and turns to fly, and is waiting for someone who's still here,
+// and not for a computer pilot.
 spec fn Contest.is_live(self) -> Bool {
-  @is_in_step() and if @flight is some(flight) { flight.is_waiting() }
+  @is_in_step() and @has_computer_orders() and if @flight is some(flight) { flight.is_waiting() }
+}
+
+spec fn Contest.has_computer_orders(self) -> Bool {
+  if @flight is some(flight) { flight.has_computer_orders() }
 }
 
 // The deadline and the members agree with the flight.
@@ -25,7 +30,21 @@ spec fn Contest.allows(self, name: Name, action: Action) -> Bool {
 
 spec fn Contest.names(self) -> [Name] { @members.map(member => member.name) }
 
+// Each member's name, and whether they're a computer pilot.
+spec fn Contest.seats(self) -> [(Name, Bool)] {
+  @members.map(member => (member.name, member.is_computer))
+}
+
+spec fn Contest.has_seats_of(self, was: Contest) -> Bool {
+  @names() == was.names()
+    and every i, member in was.members { @members[i].is_computer == member.is_computer }
+}
+
 spec fn Contest.turns_flown(self) -> Int? { @flight?.turns_flown }
+
+spec fn Contest.has_begun_turn_since(self, was: Contest) -> Bool {
+  @flight is not none and @turns_flown() != was.turns_flown()
+}
 
 // A claim can't call a method that edits, so it calls this in place of `Member.tell`.
 fn Member.told(self, text: Str) -> Member {
@@ -34,24 +53,27 @@ fn Member.told(self, text: Str) -> Member {
   member
 }
 
-// All that this member has been told since `was` is the report of their own view.
-spec fn Member.is_shown(self, flight: Flight, was: Member) -> Bool {
+// All that a person has been told since `was` is these drops, and the report of their own view.
+spec fn Member.is_shown(self, flight: Flight, was: Member, drops: List<Mark>) -> Bool {
+  if was.is_computer { return self == was }
   flight.has_pilot(was.name)
     and flight.view(was.name) returns _
+    and report.marks(drops) returns _
     and report.turn(flight.view(was.name)) returns _
-    and was.told(report.turn(flight.view(was.name))) returns _
-    and self == was.told(report.turn(flight.view(was.name)))
+    and was.told(report.marks(drops)) returns _
+    and was.told(report.marks(drops)).told(report.turn(flight.view(was.name))) returns _
+    and self == was.told(report.marks(drops)).told(report.turn(flight.view(was.name)))
 }
 
-// All that a member has been told since `was` is the notice, and their own view if a turn was
-// flown. This says nothing once the flight has landed.
-spec fn Contest.has_told(self, was: Contest, index: Size, notice: Str) -> Bool {
+// All that a member has been told since `was` is the notice and, if a turn was flown, the computer
+// pilots' drops and their own view. This says nothing once the flight has landed.
+spec fn Contest.has_told(self, was: Contest, index: Size, notice: Str, drops: List<Mark>) -> Bool {
   flight = @flight else return true
   if index >= @members.size or index >= was.members.size { return false }
   member = was.members[index].told(notice)
   if @turns_flown() == was.turns_flown() {
     @members[index] == member
   } else {
-    @members[index].is_shown(flight, member)
+    @members[index].is_shown(flight, member, drops)
   }
 }

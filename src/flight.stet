@@ -5,11 +5,11 @@ part flight_secrecy
 import random
 import ./balloon { Balloon, Order }
 import ./command { Name }
-import ./computer { Move }
+import ./computer
 import ./course { Course }
 import ./land { Offset, Region }
 import ./notebook { Clue, feeling }
-import ./pilot { Appearance, Mark, Pilot, feelings, keeps_marks, sighting }
+import ./pilot { Appearance, Mark, Move, Pilot, feelings, keeps_marks, sighting }
 import ./refusal { Refusal }
 import ./sky { Sky, top_layer }
 
@@ -45,6 +45,12 @@ pub type Flight {
         and if was.has_left { @pilots[i].has_left }
     }
   }
+  claim every method {
+    every name: Name {
+      @has_pilot(name) == (old self).has_pilot(name)
+        and @has_computer(name) == (old self).has_computer(name)
+    }
+  }
   // Between turns no balloon moves, no notebook changes, and no accepted order is taken back.
   claim every method except [fly_turn] {
     @turns_flown == old @turns_flown and every i, was in old @pilots {
@@ -58,11 +64,16 @@ pub type Flight {
 // `computers` says which of the names are computer pilots.
 pub fn Flight.new(seed: Int, names: [Name], computers: [Name] = []) -> Flight {
   claim if names.size > 0 { result.is_waiting() }
+  claim every name in names {
+    if not computers.has(name) { result.is_waiting_for_person() }
+  }
+
   claim result.seed == seed
     and result.turns_flown == 0
     and result.pilots.map(pilot => pilot.name) == names
   claim every pilot in result.pilots {
     pilot.balloon == Balloon(result.course.launch)
+      and pilot.is_computer == computers.has(pilot.name)
       and pilot.is_choosing()
       and pilot.score() == 0
       and pilot.notebook.clues == [feeling(result.sky, result.course.launch.region(), 3)]
@@ -75,6 +86,12 @@ pub fn Flight.new(seed: Int, names: [Name], computers: [Name] = []) -> Flight {
 
   // This names the pilot who's awaited, which spares the prover a long search.
   prove if names.size > 0 { pilots[0].is_choosing() and pilots[0].marks[0] is none }
+  prove every seat, name in names {
+    pilots[seat].is_computer == computers.has(name)
+      and pilots[seat].marks[0] is none
+      and pilots[seat].is_choosing()
+  }
+
   Flight { seed, sky, course, pilots }
 }
 
@@ -90,6 +107,10 @@ spec fn Flight.pilot_named(self, name: Name) -> Pilot? {
 }
 
 pub spec fn Flight.has_pilot(self, name: Name) -> Bool { @pilot_named(name) is not none }
+
+pub spec fn Flight.has_computer(self, name: Name) -> Bool {
+  @pilot_named(name) is some(pilot) and pilot.is_computer
+}
 
 pub spec fn Flight.can_order(self, name: Name, order: Order) -> Bool {
   @pilot_named(name) is some(pilot)
@@ -132,28 +153,66 @@ pub fn Flight.drop_marker(edit self, name: Name) -> Mark fails Refusal {
 
 // Each computer pilot that has yet to choose drops a marker if it wants to, and gives its order.
 pub fn Flight.play_computers(edit self) -> List<Mark> {
-  moves = List.filled_by(@pilots.size, seat => @computer_move(seat))
+  claim never panics
+  claim terminates
+  claim @has_computer_orders()
+  claim if (old self).is_waiting_for_person() { @is_waiting() }
+
+  // It makes the move that it chose from its own view, and no person is touched.
+  claim every seat, was in old @pilots {
+    if (old self).computer_move(seat) is some(move) {
+      was.is_computer and @pilots[seat].has_only_made(was, move, @course)
+    } else {
+      @pilots[seat] == was
+    }
+  }
+
+  claim result == marks_of(old @pilots, (old self).computer_moves(), @course)
+
+  moves = @computer_moves()
   var marks = List<Mark>()
   for seat, edit pilot in @pilots {
-    move = moves[seat] else continue
-    {
-      if move.drops { marks.push(pilot.drop_marker(@course)) }
-      if pilot.is_competing() { pilot.give_order(move.order) }
-    } catch Refusal(_) {
-      panic("a computer pilot's move can be carried out")
-    }
+    invariant marks == marks_of((old @pilots)[..seat], moves, @course)
+
+    if moves[seat] is some(move) and pilot.make(move, @course) is some(mark) { marks.push(mark) }
   }
 
   marks
 }
 
+fn Flight.computer_moves(self) -> List<Move?> {
+  claim result.size == @pilots.size and every seat, move in result { move == @computer_move(seat) }
+
+  List.filled_by(@pilots.size, seat => @computer_move(seat))
+}
+
 fn Flight.computer_move(self, seat: Size) -> Move? {
-  pilot = @pilots[seat]
-  if pilot.is_computer and pilot.is_choosing() {
-    computer.choose(@view_from(seat), seat)
+  require seat < @pilots.size
+  claim never panics
+  claim terminates
+  claim (result is not none) == (@pilots[seat].is_computer and @pilots[seat].is_choosing())
+  claim if result is some(move) { @pilots[seat].can_make(move, @course) }
+
+  if not @pilots[seat].is_computer or not @pilots[seat].is_choosing() { return none }
+  computer.choose(@view_from(seat), seat)
+}
+
+// The markers that these pilots' moves drop, in seat order.
+spec fn marks_of(pilots: [Pilot], moves: [Move?], course: Course) -> [Mark] {
+  last = pilots.last() else return []
+  earlier = marks_of(pilots[..pilots.size - 1], moves, course)
+  if moves.get(pilots.size - 1) is some(some(move))
+      and move.drops
+      and last.next_mark(course) is some(mark) {
+    earlier + [mark]
   } else {
-    none
+    earlier
   }
+}
+
+// Nobody is waiting for a computer pilot.
+pub spec fn Flight.has_computer_orders(self) -> Bool {
+  every pilot in @pilots { not (pilot.is_computer and pilot.is_choosing()) }
 }
 
 pub fn Flight.leave(edit self, name: Name) {
@@ -206,6 +265,18 @@ pub spec fn Flight.is_waiting(self) -> Bool {
   }
 }
 
+pub spec fn Flight.is_waiting_for_person(self) -> Bool {
+  @turns_flown < turn_count and any pilot in @pilots {
+    not pilot.is_computer and pilot.order is none and not pilot.has_left and pilot.marks.has(none)
+  }
+}
+
+pub spec fn Flight.has_competing_person(self) -> Bool {
+  any pilot in @pilots {
+    not pilot.is_computer and not pilot.has_left and pilot.marks.has(none)
+  }
+}
+
 pub fn Flight.has_all_orders(self) -> Bool {
   claim result == every pilot in @pilots {
     pilot.order is not none or pilot.has_left or not pilot.marks.has(none)
@@ -224,6 +295,8 @@ pub fn Flight.is_over(self) -> Bool {
 
 // A person who's still here has a marker left, and a turn to use it in.
 pub fn Flight.has_turn_for_person(self) -> Bool {
+  claim result == (@turns_flown < 24 and @has_competing_person())
+
   @turns_flown < turn_count and @pilots.any(pilot => pilot.is_competing() and not pilot.is_computer)
 }
 
@@ -231,6 +304,8 @@ pub fn Flight.has_turn_for_person(self) -> Bool {
 pub fn Flight.fly_turn(edit self) {
   claim @pilots.size == (old @pilots).size and @turns_flown == old @turns_flown + 1
   claim @is_over() or @is_waiting()
+  claim @has_competing_person() == (old self).has_competing_person()
+  claim if @has_turn_for_person() { @is_waiting_for_person() }
   claim every pilot in @pilots { pilot.order is none }
   claim every i in 0..@pilots.size {
     @pilots[i].balloon == (old @pilots)[i].next_balloon(old @sky)
@@ -282,6 +357,7 @@ pub spec fn Flight.follows(self, earlier: Flight) -> Bool {
     and every i, was in earlier.pilots {
       pilot = @pilots[i]
       pilot.name == was.name
+        and pilot.is_computer == was.is_computer
         and keeps_marks(was, pilot)
         and (every clue in was.notebook.clues { pilot.notebook.clues.has(clue) })
         and if @turns_flown == earlier.turns_flown {

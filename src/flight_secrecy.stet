@@ -34,6 +34,7 @@ pub proof fn a_view_shows_no_secret(a: Flight, b: Flight, viewer: Name) {
   require a.looks_like(b, viewer), a.has_pilot(viewer)
   claim if a.view(viewer) returns view_a and b.view(viewer) returns view_b { view_a == view_b }
   claim a.has_all_orders() == b.has_all_orders() and a.is_over() == b.is_over()
+  claim a.has_turn_for_person() == b.has_turn_for_person()
 }
 
 pub proof fn a_launch_shows_only_the_course_and_one_wind(
@@ -114,6 +115,60 @@ fn Flight.reply_to_drop(edit self, name: Name) -> DropReply {
   proved require @has_pilot(name)
 
   :dropped(@drop_marker(name) catch Refusal(refusal) { return :refused(refusal) })
+}
+
+// A computer pilot chooses the same move, whatever is hidden from a person in its seat.
+pub proof fn a_computer_pilot_knows_no_secret(a: Flight, b: Flight, seat: Size) {
+  require seat < a.pilots.size, a.looks_like(b, a.pilots[seat].name)
+  claim a.computer_move(seat) == b.computer_move(seat)
+
+  prove a.view_from(seat) == b.view_from(seat)
+}
+
+// The viewer may be a person or a computer pilot. As with a person, they see whether a rival drops.
+pub fn computer_moves_show_only_their_drops(
+  edit a: Flight,
+  edit b: Flight,
+  viewer: Name,
+) -> ProofOnly<Bool> fails nothing {
+  proved require a.looks_like(b, viewer)
+  proved require every seat, pilot in a.pilots {
+    if pilot.name != viewer { a.computer_move(seat)?.drops == b.computer_move(seat)?.drops }
+  }
+
+  claim result
+
+  prove every seat in 0..a.pilots.size {
+    if a.pilots[seat].name == viewer { a.computer_move(seat) == b.computer_move(seat) }
+  } by {
+    if a.pilots[seat].name == viewer { a_computer_pilot_knows_no_secret(a, b, seat) }
+  }
+
+  proof marks_are_public(a.pilots, b.pilots, a.computer_moves(), b.computer_moves(), a.course)
+  marks_a = a.play_computers()
+  marks_b = b.play_computers()
+  prove every i in 0..a.pilots.size { a.pilots[i].marks == b.pilots[i].marks }
+  proof_only(marks_a == marks_b and a.looks_like(b, viewer))
+}
+
+proof fn marks_are_public(
+  a: [Pilot],
+  b: [Pilot],
+  moves_a: [Move?],
+  moves_b: [Move?],
+  course: Course,
+) {
+  require a.size == b.size, a.size <= moves_a.size, a.size <= moves_b.size
+  require every i in 0..a.size {
+    look_alike(a[i], b[i]) and moves_a[i]?.drops == moves_b[i]?.drops
+  }
+
+  claim marks_of(a, moves_a, course) == marks_of(b, moves_b, course)
+
+  // By induction, leaving off the last pilot.
+  if a.size > 0 {
+    marks_are_public(a[..a.size - 1], b[..b.size - 1], moves_a, moves_b, course)
+  }
 }
 
 pub fn leaving_shows_no_secret(

@@ -112,6 +112,36 @@ pub spec fn Pilot.has_only_dropped(self, was: Pilot, course: Course) -> Bool {
   }
 }
 
+// A computer pilot's whole turn. If it drops a marker, it does that first.
+pub data Move { drops: Bool, order: Order }
+
+pub spec fn Pilot.can_make(self, move: Move, course: Course) -> Bool {
+  @balloon.obstacle_to(move.order) is none and if move.drops { @can_score(course) }
+}
+
+// As for a person, there's no order to give after the last marker.
+pub fn Pilot.make(edit self, move: Move, course: Course) -> Mark? {
+  proved require @is_choosing(), @can_make(move, course)
+  claim never panics
+  claim @has_only_made(old self, move, course) and not @is_choosing()
+  claim keeps_marks(old self, self)
+  claim result == if move.drops { (old self).next_mark(course) } else { none }
+
+  {
+    mark = if move.drops { @drop_marker(course) } else { none }
+    if @is_competing() { @give_order(move.order) }
+    mark
+  } catch Refusal(_) {
+    panic("a computer pilot's move can be carried out")
+  }
+}
+
+pub spec fn Pilot.has_only_made(self, was: Pilot, move: Move, course: Course) -> Bool {
+  unordered = Pilot { ..self, order: none }
+  (if move.drops { unordered.has_only_dropped(was, course) } else { unordered == was })
+    and if @is_competing() { @order == move.order } else { @order is none }
+}
+
 // Points that have been scored are never changed or taken away.
 pub spec fn keeps_marks(before: Pilot, after: Pilot) -> Bool {
   every i in 0..3 { before.marks[i] is none or after.marks[i] == before.marks[i] }

@@ -5,6 +5,7 @@ import ./computer
 import ./contest { Contest }
 import ./course { Course }
 import ./flight { Flight }
+import ./pilot as pilot_module
 import ./sky { Sky, Wind }
 import ./command { Name }
 
@@ -206,7 +207,7 @@ fn Game.new(seed: Int, names: [Text], computers: [Text] = []) -> Game {
   Game { real, twin: Flight(seed, names.map(name => Name(name))), air, layout, pilots }
 }
 
-fn Game.advice(self, index: Size) -> computer.Move {
+fn Game.advice(self, index: Size) -> pilot_module.Move {
   computer.choose(@twin.view(@pilots[index].name), index)
 }
 
