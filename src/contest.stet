@@ -385,6 +385,9 @@ fn Contest.end_turn(edit self) {
   @deadline = none
   edit flight = @flight else panic("a turn is part of a flight")
   flight.fly_turn()
+
+  // This step makes the proof quicker and steadier.
+  prove old @flight is some(was) and flight.follows(was)
   if flight.has_turn_for_person() { @begin_turn() } else { @land() }
 }
 

@@ -311,6 +311,11 @@ pub fn Flight.fly_turn(edit self) {
     @pilots[i].balloon == (old @pilots)[i].next_balloon(old @sky)
   }
 
+  // A turn drops no marker, and makes nobody leave.
+  claim every i, was in old @pilots {
+    @pilots[i].marks == was.marks and @pilots[i].has_left == was.has_left
+  }
+
   // A balloon climbs now if, and only if, it burned last turn. A new burn is kept for the next.
   claim every i, was in old @pilots {
     (@pilots[i].balloon.layer == was.balloon.layer + 1) == was.balloon.is_rising
