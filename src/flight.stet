@@ -86,11 +86,6 @@ pub fn Flight.new(seed: Int, names: [Name], computers: [Name] = []) -> Flight {
 
   // This names the pilot who's awaited, which spares the prover a long search.
   prove if names.size > 0 { pilots[0].is_choosing() and pilots[0].marks[0] is none }
-  prove every seat, name in names {
-    pilots[seat].is_computer == computers.has(name)
-      and pilots[seat].marks[0] is none
-      and pilots[seat].is_choosing()
-  }
 
   Flight { seed, sky, course, pilots }
 }
@@ -172,8 +167,6 @@ pub fn Flight.play_computers(edit self) -> List<Mark> {
   moves = @computer_moves()
   var marks = List<Mark>()
   for seat, edit pilot in @pilots {
-    invariant marks == marks_of((old @pilots)[..seat], moves, @course)
-
     if moves[seat] is some(move) and pilot.make(move, @course) is some(mark) { marks.push(mark) }
   }
 

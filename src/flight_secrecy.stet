@@ -121,8 +121,6 @@ fn Flight.reply_to_drop(edit self, name: Name) -> DropReply {
 pub proof fn a_computer_pilot_knows_no_secret(a: Flight, b: Flight, seat: Size) {
   require seat < a.pilots.size, a.looks_like(b, a.pilots[seat].name)
   claim a.computer_move(seat) == b.computer_move(seat)
-
-  prove a.view_from(seat) == b.view_from(seat)
 }
 
 // The viewer may be a person or a computer pilot. As with a person, they see whether a rival drops.
@@ -137,12 +135,6 @@ pub fn computer_moves_show_only_their_drops(
   }
 
   claim result
-
-  prove every seat in 0..a.pilots.size {
-    if a.pilots[seat].name == viewer { a.computer_move(seat) == b.computer_move(seat) }
-  } by {
-    if a.pilots[seat].name == viewer { a_computer_pilot_knows_no_secret(a, b, seat) }
-  }
 
   proof marks_are_public(a.pilots, b.pilots, a.computer_moves(), b.computer_moves(), a.course)
   marks_a = a.play_computers()
@@ -210,10 +202,6 @@ pub fn a_turn_shows_only_its_drifts(edit a: Flight, edit b: Flight, viewer: Name
   a.fly_turn()
   b.fly_turn()
   prove every i in 0..a.pilots.size { a.pilots[i].balloon.position == b.pilots[i].balloon.position }
-  prove every i in 0..a.pilots.size { look_alike(a.pilots[i], b.pilots[i]) }
-  prove every i in 0..a.pilots.size {
-    if a.pilots[i].name == viewer { a.pilots[i].balloon == b.pilots[i].balloon }
-  }
 
   prove every i in 0..a.pilots.size {
     if a.pilots[i].name == viewer {
