@@ -86,7 +86,6 @@ pub fn Flight.new(seed: Int, names: [Name], computers: [Name] = []) -> Flight {
 
   // This names the pilot who's awaited, which spares the prover a long search.
   prove if names.size > 0 { pilots[0].is_choosing() and pilots[0].marks[0] is none }
-
   Flight { seed, sky, course, pilots }
 }
 
