@@ -29,7 +29,15 @@ fn Outbox.add(edit self, text: Str) {
 
 data Member { name: Name, is_computer: Bool = false, outbox: Outbox = Outbox {} }
 
+// Nobody would ever take a computer pilot's outbox, so it stays empty.
 fn Member.tell(edit self, text: Str) {
+  claim self
+    == if @is_computer {
+      old self
+    } else {
+      Member { ..old self, outbox: (old @outbox).with_text(text) }
+    }
+
   if not @is_computer { @outbox.add(text) }
 }
 
@@ -349,6 +357,7 @@ fn Contest.begin_turn(edit self) {
     @is_live()
   }
 
+  claim old @flight is some(was) and @flight is some(flight) and flight.has_people_of(was)
   claim last Clock.monotonic() returned now and @deadline == now + @turn_time
   claim @deadline is not none and @turns_flown() == old @turns_flown() and @has_seats_of(old self)
   claim @flight is some(flight)

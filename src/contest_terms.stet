@@ -46,7 +46,14 @@ spec fn Contest.has_begun_turn_since(self, was: Contest) -> Bool {
   @flight is not none and @turns_flown() != was.turns_flown()
 }
 
-// A claim can't call a method that edits, so it calls this in place of `Member.tell`.
+// A claim can't call a method that edits, so it calls these in place of `Outbox.add` and
+// `Member.tell`.
+fn Outbox.with_text(self, text: Str) -> Outbox {
+  var outbox = copy self
+  outbox.add(text)
+  outbox
+}
+
 fn Member.told(self, text: Str) -> Member {
   var member = copy self
   member.tell(text)

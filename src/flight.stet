@@ -202,6 +202,12 @@ spec fn marks_of(pilots: [Pilot], moves: [Move?], course: Course) -> [Mark] {
   }
 }
 
+// Nothing about any person has changed since `earlier`.
+pub spec fn Flight.has_people_of(self, earlier: Flight) -> Bool {
+  @pilots.size == earlier.pilots.size
+    and every i, was in earlier.pilots { was.is_computer or @pilots[i] == was }
+}
+
 // Nobody is waiting for a computer pilot.
 pub spec fn Flight.has_computer_orders(self) -> Bool {
   every pilot in @pilots { not (pilot.is_computer and pilot.is_choosing()) }
