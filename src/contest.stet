@@ -226,7 +226,6 @@ pub fn Contest.act(edit self, name: Name, action: Action) fails Refusal {
   // No player can cut a rival's turn short.
   claim before Flight.fly_turn(flight) { flight.has_all_orders() }
 
-  prove @members.find_where(member => member.name == name) is not none
   match action {
     :start(seed) => @start(name, seed)
     :order(order) => @give_order(name, order)
