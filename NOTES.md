@@ -1,6 +1,7 @@
 # Notes
 
 ## Open questions about the spec
+- **Should `log NAME` show a rival's order, layer and burns?** The ticket gives every log the same columns, but rule 4 keeps those three secret, and the ticket doesn't lift it. So in anyone's log but your own they're `-`, even for a computer pilot or someone who has left.
 - **May a pilot vent on the turn that a burn lifts them?** It would cancel the lift, which is taking the burn back. So that vent is refused.
 - **May an order be changed while rivals are still choosing?** No, for the same reason: every order is final once it's accepted.
 - **If players choose only their height, who drops the markers?** The pilot does, with `drop`. It doesn't steer, and it doesn't use up the turn.
@@ -17,6 +18,8 @@
 8. A computer pilot knows nothing that a person in its seat wouldn't: no hidden wind, and no rival's order, fuel, notebook or exact layer.
 9. Every rule that always holds for people holds for computer pilots too.
 10. A computer pilot never stalls a flight, cuts a person's turn short, or keeps a contest alive with nobody in it.
+11. All that a log says really happened, and a row never changes once it's there.
+12. Asking for a log changes nothing in the flight, and nobody else is told.
 
 ## Other rules that a player would notice
 - Commands and names ignore case. A name is 1 to 12 letters, digits, `-` or `_`, and is unique within its contest.
@@ -32,6 +35,9 @@
 - When no remaining person has a marker left, the computer pilots fly the rest at once. People are sent those drops and the landing, without the turns between.
 - With seven computer pilots, a turn takes under 20 ms.
 - Over seeds 1 to 200, beside one person who only holds, a single computer pilot averages at least 110 points. So does each of three, and no two of those fly the same track throughout in more than 20 of the flights.
+- `log` and `log NAME` work at any time in the air, for any pilot of that flight. A log has a row for each turn that has been flown, and each flight's logs begin empty. Its columns have fixed widths.
+- A log's order is `-` for a turn in which the pilot gave none, though the balloon held.
+- `log` with a bad name, or more than one, is refused for that first. Then it's refused as `look` is, and last for a name that isn't in the flight.
 - An order that can't be carried out is refused, and the pilot chooses again. So is a drop that would score nothing.
 - An order counts for the turn in which it arrives, even if it was typed for one whose time has just run out. A turn may run up to 200 ms past its time, and still takes orders until it's flown.
 - A pilot who has left, or has dropped every marker, drifts on where rivals can watch. An order that they'd already given stands, and after that they hold. Their points stand too, and can win.
