@@ -41,10 +41,11 @@ pub proof fn a_launch_shows_only_the_course_and_one_wind(
   seed_a: Int,
   seed_b: Int,
   names: [Name],
+  computers: [Name],
   viewer: Name,
 ) {
-  spec a = Flight(seed_a, names)
-  spec b = Flight(seed_b, names)
+  spec a = Flight(seed_a, names, computers)
+  spec b = Flight(seed_b, names, computers)
   spec region = a.course.launch.region()
   claim if a.course == b.course and a.sky.wind(region, 3) == b.sky.wind(region, 3) {
     a.looks_like(b, viewer)
