@@ -1,5 +1,5 @@
 // One game, from launch to landing. The sky and the pilots are private to this module, so the rest
-// of the server knows only what's in a View, until the flight is over.
+// of the server knows only what's in a View or a log, until the flight is over.
 part flight_secrecy
 
 import random
@@ -8,6 +8,7 @@ import ./command { Name }
 import ./computer
 import ./course { Course }
 import ./land { Offset, Region }
+import ./leg { Leg }
 import ./notebook { Clue, feeling }
 import ./pilot { Appearance, Mark, Move, Pilot, feelings, keeps_marks, sighting }
 import ./refusal { Refusal }
@@ -405,6 +406,12 @@ fn Flight.view_from(self, seat: Size) -> View {
     own: @pilots[seat],
     pilots: @pilots.map(pilot => pilot.appearance()),
   }
+}
+
+// A pilot's log, as `viewer` may read it.
+pub fn Flight.log(self, viewer: Name, name: Name) -> List<Leg> fails Refusal {
+  pilot = @pilots.first_where(pilot => pilot.name == name) else fail Refusal.no_such_pilot
+  if name == viewer { pilot.log } else { pilot.log.map(leg => leg.without_secrets()) }
 }
 
 // What everyone is told afterward.

@@ -154,3 +154,18 @@ test "a computer pilot's move doesn't depend on a hidden wind or a rival's order
   expect flight.play_computers() == other.play_computers()
   expect flight.view("cat") == other.view("cat")
 }
+
+test "a log gains a leg as each turn is flown, and only its pilot reads its secrets" (seed: Int) {
+  var flight = Flight(seed, names[..2])
+  launch = flight.course.launch
+  flight.give_order("ann", :vent)
+  expect flight.log("ann", "ann") == [] and flight.log("bob", "ann") == []
+
+  flight.fly_turn()
+  drift = flight.sky.wind(launch.region(), 2)
+  watched = Leg { band: :low, over: launch.region(), drift, to: launch.moved(drift.drift()) }
+  expect flight.log("ann", "ann") == [Leg { ..watched, order: :vent, layer: 2, fuel: 10 }]
+  expect flight.log("bob", "ann") == [watched]
+  expect flight.log("bob", "bob").map(leg => leg.order) == [none]
+  expect flight.log("ann", "cat") fails :no_such_pilot
+}

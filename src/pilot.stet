@@ -3,6 +3,7 @@ import ./balloon { Balloon, Order }
 import ./command { Name }
 import ./course { Course, Points, Target, points_at, reach }
 import ./land { Position }
+import ./leg { Leg }
 import ./notebook { Clue, Notebook, feeling, is_true, recorded }
 import ./refusal { Refusal }
 import ./sky { Band, Sky, Wind, band_of }
@@ -16,6 +17,7 @@ pub type Pilot {
   pub readonly last_drift: Wind? = none,         // the wind that carried them last turn
   pub readonly marks: [Points?; 3] = [none; 3],  // what their marker scored at each target
   pub readonly has_left: Bool = false,
+  pub readonly log: List<Leg> = [],  // a leg for each turn flown, oldest first
 }
   claim if @order is some(order) { @balloon.obstacle_to(order) is none }
 
@@ -210,7 +212,17 @@ pub fn Pilot.after_turn(self, sky: Sky, sightings: [Clue]) -> Pilot {
     notebook.record(clue)
   }
 
-  Pilot { ..self, balloon, notebook, order: none, last_drift: wind }
+  leg = Leg {
+    band: band_of(balloon.layer),
+    over: region,
+    drift: wind,
+    to: balloon.position,
+    order: @order,
+    layer: balloon.layer,
+    fuel: balloon.fuel,
+  }
+
+  Pilot { ..self, balloon, notebook, order: none, last_drift: wind, log: @log + [leg] }
 }
 
 // In a turn, a pilot feels only their own layer: where the drift began, and where it ended.
@@ -221,7 +233,7 @@ pub spec fn feelings(before: Pilot, after: Pilot, sky: Sky) -> [Clue] {
   ]
 }
 
-// All that rivals are told about a pilot.
+// All that rivals are told about a pilot in a turn.
 pub data Appearance {
   name: Name,
   is_computer: Bool,
