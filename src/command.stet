@@ -15,8 +15,8 @@ pub type Command =
   | help
   | quit
 
-// What a player can do once they're in a contest.
-pub type Action = start(seed: Int?) | order(Order) | drop | look | notebook
+// What a player can do once they're in a contest. A log with no name is their own.
+pub type Action = start(seed: Int?) | order(Order) | drop | look | notebook | log(pilot: Name?)
 
 pub const help = """
   Commands:
@@ -30,6 +30,7 @@ pub const help = """
     drop               drop a marker within 3 squares of a target; it takes no turn
     look               show this turn again
     notebook           show all that you know about the winds
+    log [NAME]         show your flight so far, or what you could see of a rival's
     help, quit
 
   """
@@ -50,6 +51,9 @@ pub fn parse(line: [u8]) -> Command fails Refusal {
     ["drop"] => :act(:drop)
     ["look"] => :act(:look)
     ["notebook"] => :act(:notebook)
+    ["log"] => :act(:log(none))
+    ["log", name] => :act(:log(Name.of(name) else fail Refusal.bad_log))
+    ["log", ..] => fail Refusal.bad_log
     ["help"] => :help
     ["quit"] => :quit
     else => fail Refusal.unknown_command
@@ -70,4 +74,6 @@ expect parse("join dawn a\u{1b}[2J") fails :bad_join
 expect parse("INVITE Robo") == :invite("robo")
 expect parse("dismiss twelve-chars") == :dismiss("twelve-chars")
 expect parse("dismiss a\u{1b}[2J") fails :bad_invite
+expect parse("log twelve-chars") == :act(:log("twelve-chars"))
+expect parse("log a\u{1b}[2J") fails :bad_log
 expect parse([0xff]) fails :unknown_command

@@ -232,6 +232,7 @@ pub fn Contest.act(edit self, name: Name, action: Action) fails Refusal {
     :drop => @drop_marker(name)
     :look => @tell(name, report.turn(@view(name)))
     :notebook => @tell(name, report.notebook(@view(name).own.notebook))
+    :log(pilot) => @show_log(name, pilot else name)
   }
 }
 
@@ -303,6 +304,13 @@ fn Contest.drop_marker(edit self, name: Name) fails Refusal {
   mark = flight.drop_marker(name)
   @tell_everyone(report.mark(mark))
   @end_turn_if_ready()
+}
+
+fn Contest.show_log(edit self, name: Name, pilot: Name) fails Refusal {
+  proved require @has_member(name)
+
+  flight = @flight else fail Refusal.not_in_flight
+  @tell(name, report.log(pilot, flight.log(name, pilot)))
 }
 
 fn Contest.end_turn_if_ready(edit self) {

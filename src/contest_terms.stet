@@ -25,6 +25,7 @@ spec fn Contest.allows(self, name: Name, action: Action) -> Bool {
     :order(order) => flight.can_order(name, order)
     :drop => flight.can_score(name)
     :look | :notebook => true
+    :log(pilot) => flight.has_pilot(pilot else name)
   }
 }
 

@@ -12,6 +12,7 @@ pub table Refusal  | message: Str {
   too_few_pilots   | "a flight needs at least 2 pilots; `invite NAME` adds a computer pilot"
   in_flight        | "that contest is in the air; wait for it to land"
   not_in_flight    | "the balloons haven't launched; say `start` when everyone is here"
+  bad_log          | "say `log` or `log NAME`"
   no_such_pilot    | "no pilot in this flight has that name"
   already_ordered  | "you've given your order for this turn, and it's final"
   markers_down     | "your markers are all down, so you only drift along"

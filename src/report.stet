@@ -4,6 +4,7 @@ import ./chart
 import ./course { Target, points_at }
 import ./flight { Outcome, View, turn_count }
 import ./land { Offset, Position, Region }
+import ./leg { Leg }
 import ./notebook { Entry, Notebook }
 import ./pilot { Appearance, Mark }
 import ./sky { Layer, band_of, top_layer }
@@ -90,6 +91,45 @@ fn wind_table(label: fn(Region, Layer) -> Text) -> Text {
 fn table_row(heading: Str, cells: [Text]) -> Text {
   row = " {heading.pad_end(10)}{cells.map(cell => cell.pad_end(12)).join("")}"
   "{row.trim_end()}\n"
+}
+
+// The widths are fixed, so that a row reads the same however many come after it.
+table LogColumn | width: Size {
+  turn          | 6
+  order         | 7
+  layer         | 7
+  band          | 8
+  over          | 12
+  drift         | 7
+  to            | 7
+  burns         | 5
+}
+
+pub fn log(name: Str, legs: [Leg]) -> Text {
+  var text = "Log of {name}:\n" + log_row(column => "{column.name}")
+  for index, leg in legs {
+    text.add(log_row(column => log_cell(column, index + 1, leg) else "-"))
+  }
+
+  text
+}
+
+fn log_row(cell: fn(LogColumn) -> Text) -> Text {
+  row = LogColumn.all.map(column => cell(column).pad_end(column.width)).join("")
+  " {row.trim_end()}\n"
+}
+
+fn log_cell(column: LogColumn, number: Int, leg: Leg) -> Text? {
+  match column {
+    :turn => "{number}"
+    :order => "{(try leg.order).name}"
+    :layer => "{try leg.layer}"
+    :band => "{leg.band.name}"
+    :over => "{leg.over.label}"
+    :drift => leg.drift.label()
+    :to => coordinates(leg.to)
+    :burns => "{try leg.fuel}"
+  }
 }
 
 fn targets(view: View) -> Text {
