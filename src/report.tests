@@ -21,6 +21,7 @@ data PlainPilot {
   drift: Text = "launching",
   points: Map<Text, Int> = Map(),  // by the target's letter
   has_left: Bool = false,
+  log: List<List<Text>> = [],  // each row's cells
 }
 
 fn PlainPilot.region(self) -> Region {
@@ -48,12 +49,41 @@ fn PlainPilot.fly(edit self, air: Sky) {
   if @order == :vent { @layer -= 1 }
   if @order == :burn { @fuel -= 1 }
   @is_rising = @order == :burn
-  @order = none
+  given: Text = @order.take()?.name else "-"
 
-  Wind { direction, speed } = air.wind(@region(), @layer)
+  over = @region()
+  Wind { direction, speed } = air.wind(over, @layer)
   @x = (@x + 30 + speed * (direction.label.count("E") - direction.label.count("W"))) % 30
   @y = (@y + 20 + speed * (direction.label.count("N") - direction.label.count("S"))) % 20
   @drift = "drifted {direction.label}{speed}"
+  @log.push([
+    "{@log.size + 1}",
+    given,
+    "{@layer}",
+    band_name(@layer),
+    over.label,
+    "{direction.label}{speed}",
+    "{@x},{@y}",
+    "{@fuel}",
+  ])
+}
+
+// Each cell begins under its heading. Rivals never see an order, a layer or the fuel.
+fn PlainPilot.log_for(self, reader: Str) -> Text {
+  headings = " turn  order  layer  band    over        drift  to     burns"
+  var text = "Log of {@name}:\n{headings}\n"
+  for cells in @log {
+    var line = ""
+    for index, heading in headings.words().list() {
+      is_secret = reader != @name and heading is "order" | "layer" | "burns"
+      line = line.pad_end(headings.cut_text(heading).0.size)
+      line.add(if is_secret { "-" } else { cells[index] })
+    }
+
+    text.add("{line}\n")
+  }
+
+  text
 }
 
 // The steps from one square of a ring to another, the shorter way. A tie goes backward.
@@ -329,7 +359,17 @@ fn Game.expect_turn(edit self, number: Int) {
     expect_true_winds_here(text, pilot, @air)
     @real.act(pilot.name, :notebook)
     expect_true_notebook(@real.take_outbox(pilot.name).text, @air)
+    @expect_logs(pilot, number)
   }
+}
+
+// A log has all of the earlier rows, so it's enough to read a different pilot's in each turn.
+fn Game.expect_logs(edit self, reader: PlainPilot, number: Int) {
+  other = @pilots[number % @pilots.size]
+  @real.act(reader.name, :log(none))
+  @real.act(reader.name, :log(Name(other.name)))
+  expect @real.take_outbox(reader.name).text
+    == reader.log_for(reader.name) + other.log_for(reader.name)
 }
 
 fn Game.verdict(self) -> Text {
