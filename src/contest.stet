@@ -210,6 +210,15 @@ pub fn Contest.act(edit self, name: Name, action: Action) fails Refusal {
     }
   }
 
+  // Asking for a log changes nothing but the asker's outbox, which gets what they may read of it.
+  claim if succeeds and action is :log(named) and old @flight is some(flight) {
+    pilot = named else name
+    self == Contest { ..old self, members: @members } and every i, was in old @members {
+      @members[i]
+        == if was.name == name { was.told(report.log(pilot, flight.log(name, pilot))) } else { was }
+    }
+  }
+
   // An order tells rivals that the pilot has chosen, and not what.
   claim if succeeds and action is :order(_) {
     if @has_begun_turn_since(old self) {

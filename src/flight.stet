@@ -8,9 +8,9 @@ import ./command { Name }
 import ./computer
 import ./course { Course }
 import ./land { Offset, Region }
-import ./leg { Leg }
+import ./leg { Leg, have_same_track }
 import ./notebook { Clue, feeling }
-import ./pilot { Appearance, Mark, Move, Pilot, feelings, keeps_marks, sighting }
+import ./pilot { Appearance, Mark, Move, Pilot, feelings, keeps_marks, leg_flown, sighting }
 import ./refusal { Refusal }
 import ./sky { Sky, top_layer }
 
@@ -52,11 +52,13 @@ pub type Flight {
         and @has_computer(name) == (old self).has_computer(name)
     }
   }
-  // Between turns no balloon moves, no notebook changes, and no accepted order is taken back.
+  // Between turns no balloon moves, no notebook or log changes, and no accepted order is taken
+  // back.
   claim every method except [fly_turn] {
     @turns_flown == old @turns_flown and every i, was in old @pilots {
       @pilots[i].balloon == was.balloon
         and @pilots[i].notebook == was.notebook
+        and @pilots[i].log == was.log
         and (was.order is none or @pilots[i].order == was.order)
     }
   }
@@ -77,6 +79,7 @@ pub fn Flight.new(seed: Int, names: [Name], computers: [Name] = []) -> Flight {
       and pilot.is_computer == computers.has(pilot.name)
       and pilot.is_choosing()
       and pilot.score() == 0
+      and pilot.log.is_empty()
       and pilot.notebook.clues == [feeling(result.sky, result.course.launch.region(), 3)]
   }
 
@@ -335,6 +338,16 @@ pub fn Flight.fly_turn(edit self) {
   // The drift that's reported for a balloon is the one that it made.
   claim every i, was in old @pilots { @pilots[i].last_drift?.drift() == movement(was, @pilots[i]) }
 
+  // Each log keeps its legs, and gains the one that was just flown.
+  claim every i, was in old @pilots {
+    @pilots[i].log == was.log + [leg_flown(was, @pilots[i].balloon, @sky)]
+  }
+
+  // The drift that's logged is the one that the balloon made.
+  claim every i, was in old @pilots {
+    @pilots[i].log.last()?.drift.drift() == movement(was, @pilots[i])
+  }
+
   // A notebook keeps its clues, and gains just what its pilot felt and the drifts that all could
   // see.
   claim every i, was in old @pilots {
@@ -352,7 +365,7 @@ pub fn Flight.fly_turn(edit self) {
 }
 
 // This is the same flight as `earlier`, in the same turn or the next, and it has lost no points,
-// clues or orders.
+// clues, legs or orders.
 pub spec fn Flight.follows(self, earlier: Flight) -> Bool {
   @sky == earlier.sky
     and @course == earlier.course
@@ -364,6 +377,8 @@ pub spec fn Flight.follows(self, earlier: Flight) -> Bool {
         and pilot.is_computer == was.is_computer
         and keeps_marks(was, pilot)
         and (every clue in was.notebook.clues { pilot.notebook.clues.has(clue) })
+        and pilot.log.size == was.log.size + @turns_flown - earlier.turns_flown
+        and (every at, leg in was.log { pilot.log[at] == leg })
         and if @turns_flown == earlier.turns_flown {
           pilot.balloon == was.balloon and (was.order is none or pilot.order == was.order)
         } else {
@@ -410,6 +425,18 @@ fn Flight.view_from(self, seat: Size) -> View {
 
 // A pilot's log, as `viewer` may read it.
 pub fn Flight.log(self, viewer: Name, name: Name) -> List<Leg> fails Refusal {
+  claim succeeds == @has_pilot(name)
+
+  // A pilot reads all of their own log. A rival reads the true track, and no secret.
+  claim if succeeds and @pilot_named(name) is some(pilot) {
+    if name == viewer {
+      result == pilot.log
+    } else {
+      have_same_track(result, pilot.log)
+        and every leg in result { leg.order is none and leg.layer is none and leg.fuel is none }
+    }
+  }
+
   pilot = @pilots.first_where(pilot => pilot.name == name) else fail Refusal.no_such_pilot
   if name == viewer { pilot.log } else { pilot.log.map(leg => leg.without_secrets()) }
 }

@@ -1,9 +1,10 @@
 // Proves that a flight keeps its secrets. Nothing calls this code.
 //
 // Take two flights that differ only in what's hidden from one pilot, the viewer: the seed, the
-// winds, and each rival's order, fuel, notebook, coming lift and layer within a band. They give the
-// viewer the same view and the same answers. After any step they still differ only in what's
-// hidden, as long as the drifts that the viewer watches and the winds that they feel are the same.
+// winds, and each rival's order, fuel, notebook, coming lift and layer within a band, in this turn
+// or an earlier one. They give the viewer the same view, the same logs and the same answers. After
+// any step they still differ only in what's hidden, as long as the drifts that the viewer watches
+// and the winds that they feel are the same.
 part of flight
 
 pub spec fn Flight.looks_like(self, other: Flight, viewer: Name) -> Bool {
@@ -26,6 +27,7 @@ spec fn look_alike(a: Pilot, b: Pilot) -> Bool {
     and (a.order is none) == (b.order is none)
     and a.marks == b.marks
     and a.has_left == b.has_left
+    and have_same_track(a.log, b.log)
 }
 
 spec fn share_a_band(a: Balloon, b: Balloon) -> Bool { (a.layer + 1) / 2 == (b.layer + 1) / 2 }
@@ -35,6 +37,20 @@ pub proof fn a_view_shows_no_secret(a: Flight, b: Flight, viewer: Name) {
   claim if a.view(viewer) returns view_a and b.view(viewer) returns view_b { view_a == view_b }
   claim a.has_all_orders() == b.has_all_orders() and a.is_over() == b.is_over()
   claim a.has_turn_for_person() == b.has_turn_for_person()
+}
+
+pub fn a_log_shows_no_secret(a: Flight, b: Flight, viewer: Name, name: Name) -> ProofOnly<Bool>
+    fails nothing {
+  proved require a.looks_like(b, viewer)
+  claim result
+
+  proof_only(a.reply_to_log(viewer, name) == b.reply_to_log(viewer, name))
+}
+
+type LogReply = shown(List<Leg>) | refused(Refusal)
+
+fn Flight.reply_to_log(self, viewer: Name, name: Name) -> LogReply {
+  :shown(@log(viewer, name) catch Refusal(refusal) { return :refused(refusal) })
 }
 
 pub proof fn a_launch_shows_only_the_course_and_one_wind(

@@ -15,5 +15,16 @@ pub data Leg {
   fuel: Fuel? = none,  // what was left afterward
 }
 
+// Rivals would have watched the same flight. This lists what's public, and doesn't use
+// `without_secrets`, or a secret that's added there would count.
+pub spec fn have_same_track(a: [Leg], b: [Leg]) -> Bool {
+  a.size == b.size and every i in 0..a.size {
+    a[i].band == b[i].band
+      and a[i].over == b[i].over
+      and a[i].drift == b[i].drift
+      and a[i].to == b[i].to
+  }
+}
+
 // Just what rivals could watch.
 pub fn Leg.without_secrets(self) -> Leg { Leg { band: @band, over: @over, drift: @drift, to: @to } }

@@ -189,6 +189,7 @@ pub fn Pilot.after_turn(self, sky: Sky, sightings: [Clue]) -> Pilot {
   claim result.balloon == @next_balloon(sky) and result.order is none and result.marks == @marks
   claim result.name == @name and result.is_computer == @is_computer and result.has_left == @has_left
   claim result.last_drift == sky.wind(@balloon.position.region(), result.balloon.layer)
+  claim result.log == @log + [leg_flown(self, result.balloon, sky)]
   claim every clue: Clue {
     result.notebook.clues.has(clue)
       == (@notebook.clues.has(clue) or feelings(self, result, sky).has(clue) or sightings.has(clue))
@@ -223,6 +224,19 @@ pub fn Pilot.after_turn(self, sky: Sky, sightings: [Clue]) -> Pilot {
   }
 
   Pilot { ..self, balloon, notebook, order: none, last_drift: wind, log: @log + [leg] }
+}
+
+pub spec fn leg_flown(before: Pilot, after: Balloon, sky: Sky) -> Leg {
+  over = before.balloon.position.region()
+  Leg {
+    band: band_of(after.layer),
+    over,
+    drift: sky.wind(over, after.layer),
+    to: after.position,
+    order: before.order,
+    layer: after.layer,
+    fuel: after.fuel,
+  }
 }
 
 // In a turn, a pilot feels only their own layer: where the drift began, and where it ended.
