@@ -20,6 +20,15 @@ fn gather(port: net.Port, contest: Int) -> List<Player> {
   players
 }
 
+// In the last turn, when the logs are as long as they get.
+fn read_every_log(edit player: Player) {
+  for pilot in 0..8 {
+    player.say("log p{pilot}")
+    player.read_until("Log of p{pilot}:")
+    if player.lines_until(" 23 ").size != 23 { panic("a log has its headings, and every row") }
+  }
+}
+
 // The pilots climb and sink out of step with one another, on eight burns each.
 fn fly(edit players: List<Player>) {
   orders = ["burn", "hold", "vent"]
@@ -27,6 +36,7 @@ fn fly(edit players: List<Player>) {
   for turn in 0..24 {
     for index in 0..players.size {
       players[index].read_until("== Turn {turn + 1} of 24 ==")
+      if turn == 23 { read_every_log(edit players[index]) }
       players[index].say(if turn < index { "hold" } else { orders[(turn - index) % 3] })
     }
   }
