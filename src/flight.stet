@@ -9,7 +9,7 @@ import ./computer
 import ./course { Course }
 import ./land { Offset, Region }
 import ./leg { Leg, have_same_track }
-import ./notebook { Clue, feeling }
+import ./notebook { Clue, feeling, recorded }
 import ./pilot { Appearance, Mark, Move, Pilot, feelings, keeps_marks, leg_flown, sighting }
 import ./refusal { Refusal }
 import ./sky { Sky, top_layer }

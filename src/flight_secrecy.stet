@@ -226,6 +226,17 @@ pub fn a_turn_shows_only_its_drifts(edit a: Flight, edit b: Flight, viewer: Name
     }
   }
 
+  // These two steps make the next one quicker and steadier.
+  prove every i, was in was_a.pilots {
+    a.pilots[i].notebook.clues
+      == recorded(recorded(was.notebook.clues, feelings(was, a.pilots[i], a.sky)), sightings)
+  }
+
+  prove every i, was in was_b.pilots {
+    b.pilots[i].notebook.clues
+      == recorded(recorded(was.notebook.clues, feelings(was, b.pilots[i], b.sky)), sightings)
+  }
+
   prove every i in 0..a.pilots.size {
     if a.pilots[i].name == viewer { a.pilots[i].notebook.clues == b.pilots[i].notebook.clues }
   }

@@ -50,6 +50,8 @@ pub fn Notebook.record(edit self, clue: Clue) {
 
 // The clues after these have been recorded, in order.
 pub spec fn recorded(clues: [Clue], new: [Clue]) -> [Clue] {
+  claim every clue: Clue { result.has(clue) == (clues.has(clue) or new.has(clue)) }
+
   last = new.last() else return clues
   earlier = recorded(clues, new[..new.size - 1])
   if earlier.has(last) { earlier } else { earlier + [last] }
