@@ -869,3 +869,69 @@ test "a log that races the turn's last order has all of that turn or none of it"
     expect not replies[1].contains("Log of")
   })
 }
+
+const too_few_points = "error: a marker would score less than that from here\n"
+
+test "a drop for some points is carried out only if it would score them" with scenarios {
+  with_server(() => {
+    launch("dawn", ["ann", "bob"], 13)
+    expect say("ann", "help").contains("\n  drop [POINTS] ")
+    expect after(follow("hold ".repeat(6), ["ann", "bob"]), "== Turn 7 of 24 ==").contains(
+      "\nTargets: A 1 south (`drop 70` scores 70); B 9 north, 14 east; C 1 north, 12 east.\n"
+    )
+    expect say("ann", "drop 71") == too_few_points and receive("bob") == ""
+
+    notice = "ann dropped a marker 1 square from A, for 70 points.\n"
+    expect say("ann", "DROP 70") == notice and receive("bob") == notice
+    expect say("ann", "drop 100") == "error: you've already marked this target\n"
+  })
+}
+
+test "an offered drop that misses the deadline keeps its marker, and a bare one doesn't"
+    with scenarios {
+  scenarios.run(main, settings: ["--listen", "127.0.0.1:8090", "--turn-time", "1s"], () => {
+    _ = launch_with_robo(13)
+    _ = follow("hold ".repeat(6), ["ann"])
+    wait(800ms)
+    expect receive("ann").starts_with("Time's up.")
+    expect say("ann", "drop 70") == too_few_points
+    expect say("ann", "drop") == "ann dropped a marker 3 squares from A, for 20 points.\n"
+  })
+}
+
+test "an offered drop that a rival's order overtakes keeps its marker" with scenarios {
+  with_server(() => {
+    launch("dawn", ["ann", "bob"], 13)
+    _ = follow("hold ".repeat(7), ["ann", "bob"])
+    expect say("ann", "drop 70") == too_few_points
+    expect say("ann", "look").contains("A 3 south (`drop 20` scores 20)")
+
+    _ = follow("hold", ["ann", "bob"])
+    expect say("ann", "drop 70") == "error: no target is within 3 squares\n"
+  })
+}
+
+test "a late drop may score more than its offer" with scenarios {
+  with_server(() => {
+    launch("dawn", ["ann", "bob"], 13)
+    expect after(follow("hold ".repeat(4), ["ann", "bob"]), "== Turn 5 of 24 ==")
+      .contains("A 3 north (`drop 20` scores 20)")
+    _ = follow("hold", ["ann", "bob"])
+    expect say("ann", "drop 20") == "ann dropped a marker 1 square from A, for 70 points.\n"
+  })
+}
+
+test "a drop is refused for bad points before anything else" with scenarios {
+  line = each("drop 0", "drop 101", "drop -20", "drop a", "drop 70 70")
+  with_server(() => {
+    gather("dawn", ["ann", "bob"])
+    _ = receive("new")
+    bad_drop = "error: say `drop`, or `drop POINTS` with a whole number from 1 to 100\n"
+    for pilot in ["ann", "new"] { expect say(pilot, line) == bad_drop }
+    expect say("ann", "drop 70") == not_launched
+    expect say("new", "drop 70") == "error: join a contest first, with `join CONTEST NAME`\n"
+
+    _ = say("ann", "start 13")
+    expect say("ann", line) == bad_drop
+  })
+}
