@@ -105,3 +105,42 @@ test "whatever players do, a turn waits only for someone who's there, and the fl
   for _ in 0..24 { contest.apply(:time_runs_out) }
   expect contest.flight is none and contest.deadline is none
 }
+
+// What a turn's text tells a player to type, and the points that it promises for that.
+data Offer { action: Action, points: Int }
+
+fn offer_in(text: Str) -> Offer? {
+  (line, rest) = (try text.cut_text(" (`").1).cut('`')
+  :act(action) = command.parse(line) else panic("an offer is an action")
+  points = rest?.cut(')').0.cut_last(' ').1?.to_int() else panic("an offer ends with its points")
+  Offer { action, points }
+}
+
+fn Contest.score_of(self, name: Name) -> Int { @view(name).own.score() }
+
+// Each offer is tried in its own turn and in every later one, on a copy of the contest.
+test "the drop that was offered never scores less than the offer, however late it arrives" (
+  seed: Int,
+  turns: [(Order, Bool); turn_count],
+) {
+  set_time_limit(120s)  // The claims about each outbox are checked at every call.
+  var contest = Contest(60s), offers = List<Offer>()
+  for player in [Player.ann, :bob] { contest.apply(:joins(player)) }
+  contest.act("ann", :start(seed))
+
+  for (order, runs_out) in turns {
+    current = offer_in(contest.take_outbox("ann").text)
+    if current is some(offer) { offers.push_unique(offer) }
+    for offer in offers {
+      var tried = copy contest
+      tried.apply(:acts(:ann, offer.action))
+      scored = tried.score_of("ann") - contest.score_of("ann")
+      expect scored >= offer.points or tried == contest
+      if offer == current { expect scored == offer.points }
+    }
+
+    contest.apply(:acts(:ann, :order(order)))
+    contest.apply(:acts(:ann, :order(:hold)))  // in case that was refused
+    contest.apply(if runs_out { :time_runs_out } else { :acts(:bob, :order(:hold)) })
+  }
+}
