@@ -1,7 +1,7 @@
 # Notes
 
 ## Open questions about the spec
-- **Should `log NAME` show a rival's order, layer and burns?** The ticket gives every log the same columns, but rule 4 keeps those three secret, and the ticket doesn't lift it. So in anyone's log but your own they're `-`, even for a computer pilot or someone who has left.
+- **Does rule 13 limit the landing's automatic drop?** No. An offered drop that comes too late changes nothing, so the landing still drops that marker if it would score, even for less than the offer. Holding it back would score nothing.
 - **May a pilot vent on the turn that a burn lifts them?** It would cancel the lift, which is taking the burn back. So that vent is refused.
 - **May an order be changed while rivals are still choosing?** No, for the same reason: every order is final once it's accepted.
 - **If players choose only their height, who drops the markers?** The pilot does, with `drop`. It doesn't steer, and it doesn't use up the turn.
@@ -20,6 +20,7 @@
 10. A computer pilot never stalls a flight, cuts a person's turn short, or keeps a contest alive with nobody in it.
 11. All that a log says really happened, and a row never changes once it's there.
 12. Asking for a log changes nothing in the flight, and nobody else is told.
+13. If I type the drop that the game offered, my marker never scores less than that offer, however late it arrives.
 
 ## Other rules that a player would notice
 - Commands and names ignore case. A name is 1 to 12 letters, digits, `-` or `_`, and is unique within its contest.
@@ -36,9 +37,11 @@
 - With seven computer pilots, a turn takes under 20 ms.
 - Over seeds 1 to 200, beside one person who only holds, a single computer pilot averages at least 110 points. So does each of three, and no two of those fly the same track throughout in more than 20 of the flights.
 - `log` and `log NAME` work at any time in the air, for any pilot of that flight. A log has a row for each turn that has been flown, and each flight's logs begin empty. Its columns have fixed widths.
+- In anyone's log but your own, the order, layer and burns are `-`, even for a computer pilot or someone who has left.
 - A log's order is `-` for a turn in which the pilot gave none, though the balloon held.
 - `log` with a bad name, or more than one, is refused for that first. Then it's refused as `look` is, and last for a name that isn't in the flight.
 - An order that can't be carried out is refused, and the pilot chooses again. So is a drop that would score nothing.
+- POINTS in `drop POINTS` is only digits, and may have leading zeros. Anything else after `drop` is refused first. Then come a bare `drop`'s refusals, and last the one for scoring too little.
 - An order counts for the turn in which it arrives, even if it was typed for one whose time has just run out. A turn may run up to 200 ms past its time, and still takes orders until it's flown.
 - A pilot who has left, or has dropped every marker, drifts on where rivals can watch. An order that they'd already given stands, and after that they hold. Their points stand too, and can win.
 - A pilot who disconnects can't rejoin that flight. The others fly on, even if only one is left.

@@ -1,5 +1,6 @@
 // The lines that a player can send.
 import ./balloon { Order }
+import ./course { Points }
 import ./refusal { Refusal }
 
 // The name of a pilot or a contest. Others see it, so it can't hold anything that would pass for
@@ -16,7 +17,13 @@ pub type Command =
   | quit
 
 // What a player can do once they're in a contest. A log with no name is their own.
-pub type Action = start(seed: Int?) | order(Order) | drop | look | notebook | log(pilot: Name?)
+pub type Action =
+  | start(seed: Int?)
+  | order(Order)
+  | drop(min_points: Points)
+  | look
+  | notebook
+  | log(pilot: Name?)
 
 pub const help = """
   Commands:
@@ -27,7 +34,8 @@ pub const help = """
     burn               spend fuel now, to rise one layer on the following turn
     hold               do nothing this turn
     vent               sink one layer at once
-    drop               drop a marker within 3 squares of a target; it takes no turn
+    drop [POINTS]      drop a marker within 3 squares of a target; it takes no turn
+                       (with POINTS, only if it would score at least that many)
     look               show this turn again
     notebook           show all that you know about the winds
     log [NAME]         show your flight so far, or what you could see of a rival's
@@ -48,7 +56,9 @@ pub fn parse(line: [u8]) -> Command fails Refusal {
     ["burn"] => :act(:order(:burn))
     ["hold"] => :act(:order(:hold))
     ["vent"] => :act(:order(:vent))
-    ["drop"] => :act(:drop)
+    ["drop"] => :act(:drop(min_points: 0))
+    ["drop", points] => :act(:drop(parse_points(points) else fail Refusal.bad_drop))
+    ["drop", ..] => fail Refusal.bad_drop
     ["look"] => :act(:look)
     ["notebook"] => :act(:notebook)
     ["log"] => :act(:log(none))
@@ -64,6 +74,11 @@ fn parse_name(word: Str) -> Name fails Refusal { Name.of(word) else fail Refusal
 
 fn parse_seed(word: Str) -> Int? { Int.of(try word.to_u64()) }
 
+fn parse_points(word: Str) -> Points? {
+  points = try word.parse_digits(10)
+  if points == 0 { none } else { Points.of(points) }
+}
+
 expect parse("start 9223372036854775807") == :act(:start(Int.max_value()))
 expect parse("start 9223372036854775808") fails :bad_seed
 expect parse("start -1") fails :bad_seed
@@ -76,4 +91,9 @@ expect parse("dismiss twelve-chars") == :dismiss("twelve-chars")
 expect parse("dismiss a\u{1b}[2J") fails :bad_invite
 expect parse("log twelve-chars") == :act(:log("twelve-chars"))
 expect parse("log a\u{1b}[2J") fails :bad_log
+expect parse("drop 1") == :act(:drop(1))
+expect parse("drop 100") == :act(:drop(100))
+expect parse("drop 070") == :act(:drop(70))
+expect parse("drop +70") fails :bad_drop
+expect parse("drop 18446744073709551686") fails :bad_drop  // 2^64 + 70
 expect parse([0xff]) fails :unknown_command

@@ -5,6 +5,7 @@ part contest_terms
 import ./balloon { Order }
 import ./chart
 import ./command { Action, Name }
+import ./course { Points }
 import ./flight { Flight, View, turn_count }
 import ./pilot { Mark }
 import ./refusal { Refusal }
@@ -194,7 +195,7 @@ pub fn Contest.act(edit self, name: Name, action: Action) fails Refusal {
 
   // Nobody orders or drops for a rival, or without asking to.
   claim before Flight.give_order(_, pilot, order) { pilot == name and action == :order(order) }
-  claim before Flight.drop_marker(_, pilot) { pilot == name and action == :drop }
+  claim before Flight.drop_marker(_, pilot, points) { pilot == name and action == :drop(points) }
 
   // A player is shown their own view, and nobody else is told anything.
   claim if succeeds and action is :look | :notebook and old @flight is some(flight) {
@@ -238,7 +239,7 @@ pub fn Contest.act(edit self, name: Name, action: Action) fails Refusal {
   match action {
     :start(seed) => @start(name, seed)
     :order(order) => @give_order(name, order)
-    :drop => @drop_marker(name)
+    :drop(min_points) => @drop_marker(name, min_points)
     :look => @tell(name, report.turn(@view(name)))
     :notebook => @tell(name, report.notebook(@view(name).own.notebook))
     :log(pilot) => @show_log(name, pilot else name)
@@ -296,10 +297,10 @@ fn Contest.give_order(edit self, name: Name, order: Order) fails Refusal {
   @end_turn_if_ready()
 }
 
-fn Contest.drop_marker(edit self, name: Name) fails Refusal {
+fn Contest.drop_marker(edit self, name: Name, min_points: Points) fails Refusal {
   proved require @has_member(name)
   claim if succeeds {
-    last Flight.drop_marker(_, dropper) returned mark
+    last Flight.drop_marker(_, dropper, _) returned mark
       and dropper == name
       and if @has_begun_turn_since(old self) {
         last Flight.play_computers returned drops
@@ -310,7 +311,7 @@ fn Contest.drop_marker(edit self, name: Name) fails Refusal {
   }
 
   edit flight = @flight else fail Refusal.not_in_flight
-  mark = flight.drop_marker(name)
+  mark = flight.drop_marker(name, min_points)
   @tell_everyone(report.mark(mark))
   @end_turn_if_ready()
 }

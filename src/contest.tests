@@ -32,9 +32,9 @@ test "the computer pilots fly the rest as they would have with someone watching"
 
     // Ann marks all three targets by turn 9, and bob only drifts.
     for word in "burn burn burn drop hold drop vent burn hold vent drop".words() {
-      action: Action = if Order.from_name(word) is some(order) { :order(order) } else { :drop }
+      action: Action = if Order.from_name(word) is some(order) { :order(order) } else { :drop(0) }
       contest.act("ann", action)
-      if action != :drop { contest.act("bob", :order(:hold)) }
+      if action != :drop(0) { contest.act("bob", :order(:hold)) }
     }
 
     _ = contest.take_outbox("ann")

@@ -23,7 +23,7 @@ spec fn Contest.allows(self, name: Name, action: Action) -> Bool {
   match action {
     :start(_) => false
     :order(order) => flight.can_order(name, order)
-    :drop => flight.can_score(name)
+    :drop(min_points) => flight.can_score(name, min_points)
     :look | :notebook => true
     :log(pilot) => flight.has_pilot(pilot else name)
   }

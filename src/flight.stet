@@ -6,7 +6,7 @@ import random
 import ./balloon { Balloon, Order }
 import ./command { Name }
 import ./computer
-import ./course { Course }
+import ./course { Course, Points }
 import ./land { Offset, Region }
 import ./leg { Leg, have_same_track }
 import ./notebook { Clue, feeling, recorded }
@@ -120,8 +120,8 @@ pub spec fn Flight.has_order(self, name: Name, order: Order) -> Bool {
   @pilot_named(name) is some(pilot) and pilot.order == order
 }
 
-pub spec fn Flight.can_score(self, name: Name) -> Bool {
-  @pilot_named(name) is some(pilot) and pilot.can_score(@course)
+pub spec fn Flight.can_score(self, name: Name, min_points: Points) -> Bool {
+  @pilot_named(name) is some(pilot) and pilot.can_score(@course, min_points)
 }
 
 pub fn Flight.give_order(edit self, name: Name, order: Order) fails Refusal {
@@ -137,16 +137,19 @@ pub fn Flight.give_order(edit self, name: Name, order: Order) fails Refusal {
   @pilots[@index_of(name)].give_order(order)
 }
 
-pub fn Flight.drop_marker(edit self, name: Name) -> Mark fails Refusal {
+pub fn Flight.drop_marker(edit self, name: Name, min_points: Points = 0) -> Mark fails Refusal {
   proved require @has_pilot(name)
   spec at = old @index_of(name)
   spec was = (old @pilots)[at]
-  claim succeeds == was.can_score(@course)
+  claim succeeds == was.can_score(@course, min_points)
   claim if succeeds { was.next_mark(@course) == result } else { self == old self }
-  claim @pilots[at].has_only_dropped(was, @course)
+  claim if succeeds { @pilots[at].has_only_dropped(was, @course) }
   claim @pilots == (old @pilots).with_item_at(at, @pilots[at])
 
-  @pilots[@index_of(name)].drop_marker(@course)
+  // A marker is never spent for less than its pilot asked for.
+  claim self == old self or @pilots[at].score() >= was.score() + min_points
+
+  @pilots[@index_of(name)].drop_marker(@course, min_points)
 }
 
 // Each computer pilot that has yet to choose drops a marker if it wants to, and gives its order.
@@ -250,7 +253,9 @@ spec fn last_marks(pilots: [Pilot], course: Course) -> [Mark] {
 }
 
 pub spec fn Flight.has_no_marker_to_drop(self) -> Bool {
-  every pilot in @pilots { pilot.has_left or not pilot.can_score(@course) }
+  every pilot in @pilots {
+    pilot.has_left or not pilot.can_score(@course, min_points: 0)
+  }
 }
 
 // Each pilot has a name of their own, and all but these have left.

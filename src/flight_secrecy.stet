@@ -113,6 +113,7 @@ pub fn a_drop_shows_no_secret(
   edit b: Flight,
   viewer: Name,
   dropper: Name,
+  min_points: Points,
 ) -> ProofOnly<Bool> fails nothing {
   proved require a.looks_like(b, viewer), a.has_pilot(dropper)
   claim result
@@ -120,18 +121,18 @@ pub fn a_drop_shows_no_secret(
   // The same pilot drops in both.
   prove a.pilots.find_where(pilot => pilot.name == dropper)
     == b.pilots.find_where(pilot => pilot.name == dropper)
-  reply_a = a.reply_to_drop(dropper)
-  reply_b = b.reply_to_drop(dropper)
+  reply_a = a.reply_to_drop(dropper, min_points)
+  reply_b = b.reply_to_drop(dropper, min_points)
 
   // This step makes the proof quicker and steadier.
   prove reply_a == reply_b
   proof_only(reply_a == reply_b and a.looks_like(b, viewer))
 }
 
-fn Flight.reply_to_drop(edit self, name: Name) -> DropReply {
+fn Flight.reply_to_drop(edit self, name: Name, min_points: Points) -> DropReply {
   proved require @has_pilot(name)
 
-  :dropped(@drop_marker(name) catch Refusal(refusal) { return :refused(refusal) })
+  :dropped(@drop_marker(name, min_points) catch Refusal(refusal) { return :refused(refusal) })
 }
 
 // A computer pilot chooses the same move, whatever is hidden from a person in its seat.

@@ -195,7 +195,7 @@ test "a flight lands when the last marker is down, and can be flown again" with 
     launch("dawn", ["ann", "bob"], 2)
     expect say("ann", "drop") == "error: no target is within 3 squares\n"
     transcript = follow(winning_route, ["ann", "bob"])
-    expect transcript.count("(`drop` now for ") >= 3
+    expect transcript.count("(`drop ") >= 3
     expect transcript.count("bob dropped a marker") == 3
     expect transcript.cut_text("== Landed ==\n").1 == """
        ann           A 70   B 40   C 40   150 points

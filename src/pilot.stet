@@ -63,7 +63,7 @@ pub fn Pilot.score(self) -> Int {
 pub data Mark { pilot: Name, target: Target, distance: Size, points: Points }
 
 // The marker falls straight down, onto the square under the balloon.
-pub fn Pilot.drop_marker(edit self, course: Course) -> Mark fails Refusal {
+pub fn Pilot.drop_marker(edit self, course: Course, min_points: Points = 0) -> Mark fails Refusal {
   claim if fails { self == old self } else { self == Pilot { ..old self, marks: @marks } }
   claim if succeeds {
     result.distance == @balloon.position.distance_to(course.position_of(result.target))
@@ -74,9 +74,14 @@ pub fn Pilot.drop_marker(edit self, course: Course) -> Mark fails Refusal {
       and @score() == (old self).score() + result.points
   }
 
-  claim succeeds == (old self).can_score(course) and not @can_score(course)
-  claim @has_only_dropped(old self, course)
-  claim if succeeds { (old self).next_mark(course) == result } else { @next_mark(course) is none }
+  claim succeeds == (old self).can_score(course, min_points) and not @can_score(course, min_points)
+  claim if succeeds { @has_only_dropped(old self, course) }
+  claim if succeeds {
+    (old self).next_mark(course) == result
+  } else if @next_mark(course) is some(mark) {
+    mark.points < min_points
+  }
+
   claim keeps_marks(old self, self)
 
   target = course.target_in_reach(@balloon.position) else fail Refusal.out_of_reach
@@ -84,13 +89,16 @@ pub fn Pilot.drop_marker(edit self, course: Course) -> Mark fails Refusal {
 
   distance = @balloon.position.distance_to(course.position_of(target))
   points = points_at(distance)
+  if points < min_points { fail Refusal.too_few_points }
+
   @marks[Int(target)] = points
   Mark { pilot: @name, target, distance, points }
 }
 
-pub spec fn Pilot.can_score(self, course: Course) -> Bool {
+pub spec fn Pilot.can_score(self, course: Course, min_points: Points) -> Bool {
   any target: Target {
-    @marks[Int(target)] is none and @balloon.position.distance_to(course.position_of(target)) <= 3
+    distance = @balloon.position.distance_to(course.position_of(target))
+    @marks[Int(target)] is none and distance <= 3 and points_at(distance) >= min_points
   }
 }
 
@@ -118,7 +126,7 @@ pub spec fn Pilot.has_only_dropped(self, was: Pilot, course: Course) -> Bool {
 pub data Move { drops: Bool, order: Order }
 
 pub spec fn Pilot.can_make(self, move: Move, course: Course) -> Bool {
-  @balloon.obstacle_to(move.order) is none and if move.drops { @can_score(course) }
+  @balloon.obstacle_to(move.order) is none and if move.drops { @can_score(course, min_points: 0) }
 }
 
 // As for a person, there's no order to give after the last marker.

@@ -20,8 +20,10 @@ pub table Refusal  | message: Str {
   ceiling          | "you can't go above layer 6"
   floor            | "you can't go below layer 1"
   rising           | "your burn lifts you this turn, and can't be taken back"
+  bad_drop         | "say `drop`, or `drop POINTS` with a whole number from 1 to 100"
   out_of_reach     | "no target is within 3 squares"
   already_marked   | "you've already marked this target"
+  too_few_points   | "a marker would score less than that from here"
 }
 
 pub fn Refusal.line(self) -> Text { "error: {@message}\n" }

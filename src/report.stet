@@ -137,7 +137,7 @@ fn targets(view: View) -> Text {
     if view.own.has_marked(target) { return "{target.letter} marked" }
     offset = view.own.balloon.position.offset_to(view.course.position_of(target))
     points = points_at(view.own.balloon.position.distance_to(view.course.position_of(target)))
-    offer = if points > 0 { " (`drop` now for {points})" } else { "" }
+    offer = if points > 0 { " (`drop {points}` scores {points})" } else { "" }
     "{target.letter} {directions(offset)}{offer}"
   })
 

@@ -3,7 +3,7 @@
 import random
 import ./computer
 import ./contest { Contest }
-import ./course { Course }
+import ./course { Course, Points }
 import ./flight { Flight }
 import ./pilot as pilot_module
 import ./sky { Sky, Wind }
@@ -98,13 +98,14 @@ fn squares_between(x: Int, y: Int, spot: Position) -> Int {
 
 const points_by_miss = [100, 70, 40, 20]
 
-// Returns what everyone is told, or none if the marker wouldn't score.
-fn PlainPilot.drop(edit self, layout: Course) -> Text? {
+// Returns what everyone is told, or none if the marker wouldn't score, or not enough.
+fn PlainPilot.drop(edit self, layout: Course, wanted: Int = 0) -> Text? {
   for target in Target.all {
     miss = squares_between(@x, @y, layout.position_of(target))
     if miss > 3 or @points.has(target.letter) { continue }
 
     points = points_by_miss[miss]
+    if points < wanted { continue }
     @points[target.letter] = points
     place = ["right on", "1 square from", "2 squares from", "3 squares from"][miss]
     return "{@name} dropped a marker {place} {target.letter}, for {points} points."
@@ -141,7 +142,8 @@ fn PlainPilot.bearing(self, target: Target, spot: Position) -> Text {
   )
   miss = squares_between(@x, @y, spot)
   route: Text = if miss == 0 { "right below you" } else { legs.join(", ") }
-  if miss > 3 { route } else { "{route} (`drop` now for {points_by_miss[miss]})" }
+  points = points_by_miss.get(miss) else return route
+  "{route} (`drop {points}` scores {points})"
 }
 
 fn PlainPilot.instruments(self, layout: Course) -> List<Text> {
@@ -202,7 +204,7 @@ fn expect_true_notebook(text: Str, air: Sky) {
 }
 
 // A pilot with no order is silent, and the turn then runs out of time.
-data Move { order: Order?, tries_to_drop: Bool }
+data Move { order: Order?, tries_to_drop: Bool, wanted: Points = 0 }
 
 // The real contest and the model, side by side. `news` is what everyone should read next. `twin`
 // is the same flight with a person in every seat, and the model's computer pilots choose from what
@@ -264,12 +266,12 @@ fn Game.play(edit self, index: Size, move: Move) {
   if pilot.has_left { return }
 
   if move.tries_to_drop {
-    if pilot.drop(@layout) is some(notice) {
-      @real.act(pilot.name, :drop)
+    if pilot.drop(@layout, move.wanted) is some(notice) {
+      @real.act(pilot.name, :drop(move.wanted))
       _ = @twin.drop_marker(pilot.name)
       @news.push(notice)
     } else {
-      expect @real.act(pilot.name, :drop) fails _
+      expect @real.act(pilot.name, :drop(move.wanted)) fails _
     }
   }
 
