@@ -935,3 +935,99 @@ test "a drop is refused for bad points before anything else" with scenarios {
     expect say("ann", line) == bad_drop
   })
 }
+
+fn depart(pilot: Str, says_quit: Bool) {
+  if says_quit { _ = say(pilot, "quit") } else { close(pilot) }
+}
+
+test "a pilot who leaves after their last order keeps their share of the win" with scenarios {
+  says_quit = each(true, false)
+  with_server(() => {
+    launch("dawn", ["ann", "bob"], 3)
+    _ = follow("hold ".repeat(23), ["ann", "bob"])
+    _ = say("ann", "hold")
+    depart("ann", says_quit)
+    expect receive("bob") == "ann has chosen.\nann left. Pilots: bob.\n"
+    expect say("bob", "look").contains(" 0 points  (left)\n 2 bob ")
+
+    landing = say("bob", "hold")
+    expect landing.starts_with("""
+      You chose to hold.
+      ann dropped a marker 3 squares from C, for 20 points.
+      bob dropped a marker 3 squares from C, for 20 points.
+
+      == Landed ==
+       ann           A -    B -    C 20   20 points
+       bob           A -    B -    C 20   20 points
+      The true winds:
+      """)
+    expect landing.contains("\nThe win is shared by ann, bob.\n")
+  })
+}
+
+test "a pilot who leaves with an order still to give gets no drop at the landing" with scenarios {
+  says_quit = each(true, false)
+  leaves_in_turn = each(23, 24)
+  with_server(() => {
+    launch("dawn", ["ann", "bob"], 3)
+    _ = follow("hold ".repeat(22), ["ann", "bob"])
+    _ = say("ann", "hold")
+    if leaves_in_turn == 23 { depart("ann", says_quit) }
+    _ = say("bob", "hold")
+    if leaves_in_turn == 24 { depart("ann", says_quit) }
+
+    result = after(say("bob", "hold"), "== Landed ==\n")
+    expect result.starts_with("""
+       bob           A -    B -    C 20   20 points
+       ann           A -    B -    C -    0 points
+      """)
+    expect result.contains("\nbob wins!\n")
+  })
+}
+
+test "the last turn is flown for a pilot who ordered and left, though nobody else has a marker"
+    with scenarios {
+  with_server(() => {
+    launch("dawn", ["ann", "bob"], 3)
+    for turn in 1..=23 {
+      _ = say("ann", "hold")
+      if turn is 11 | 19 { _ = say("bob", "drop") }
+      _ = say("bob", if turn == 1 { "burn" } else if turn == 7 { "vent" } else { "hold" })
+    }
+
+    _ = say("ann", "hold")
+    close("ann")
+    _ = receive("bob")
+    landing = say("bob", "drop")
+    expect landing.starts_with("""
+      bob dropped a marker 3 squares from C, for 20 points.
+      ann dropped a marker 3 squares from C, for 20 points.
+
+      == Landed ==
+       bob           A 20   B 20   C 20   60 points
+       ann           A -    B -    C 20   20 points
+      The true winds:
+      """)
+    expect landing.contains("\nbob wins!\n")
+  })
+}
+
+test "a last order and a quit that race a rival's last order always share the win" with scenarios {
+  with_server(() => {
+    launch("dawn", ["ann", "bob"], 3)
+    _ = follow("hold ".repeat(23), ["ann", "bob"])
+    lines = [("ann", "hold\nquit"), ("bob", "hold")]
+    replies = simulate(only: [], () => tasks.map(lines, ((pilot, line)) => say(pilot, line)))
+    expect (replies[1] + receive("bob")).contains("\nThe win is shared by ann, bob.\n")
+  })
+}
+
+test "a contest ends with its last person, even if another is due a drop" with scenarios {
+  with_server(() => {
+    launch("dawn", ["ann", "bob"], 3)
+    _ = follow("hold ".repeat(23), ["ann", "bob"])
+    _ = say("ann", "hold")
+    for pilot in ["ann", "bob"] { _ = say(pilot, "quit") }
+    expect say("cat", "join dawn cat").ends_with("\ncat joined. Pilots: cat.\n")
+  })
+}
