@@ -1,3 +1,5 @@
+import ./computer
+
 test "a player who doesn't read is cut off, and the others aren't" {
   var contest = Contest(60s)
   contest.join("ann")
@@ -142,5 +144,67 @@ test "the drop that was offered never scores less than the offer, however late i
     contest.apply(:acts(:ann, :order(order)))
     contest.apply(:acts(:ann, :order(:hold)))  // in case that was refused
     contest.apply(if runs_out { :time_runs_out } else { :acts(:bob, :order(:hold)) })
+  }
+}
+
+type MarkerCount = Int where 0 <= it <= 3
+
+// Everyone flies as a computer pilot would, but keeps some markers. Ann and bob keep at least one,
+// so the last turn waits for both.
+fn contest_in_last_turn(seed: Int, has_computer: Bool, kept: [MarkerCount; 3]) -> Contest {
+  var contest = Contest(60s)
+  for player in Player.all { contest.apply(:joins(player)) }
+  if has_computer { contest.invite("robo") }
+  contest.act("ann", :start(seed))
+
+  for _ in 0..23 {
+    for seat, player in Player.all {
+      view = contest.view("{player.name}")
+      move = computer.choose(view, seat)
+      to_keep = if player == :cat { kept[seat] } else { max(kept[seat], 1) }
+      if move.drops and view.own.marks.count(mark => mark is none) > to_keep {
+        contest.apply(:acts(player, :drop(0)))
+      }
+
+      contest.apply(:acts(player, :order(move.order)))
+      _ = contest.take_outbox("{player.name}")
+    }
+  }
+
+  contest
+}
+
+// The lines that a player has yet to be sent about anyone's points, or about who won.
+fn Contest.take_results(edit self, name: Name) -> List<Text> {
+  text = @take_outbox(name).text
+  (earlier, result) = text.cut_text("== Landed ==")
+  earlier.lines().filter(line => line.contains(" dropped ")).map(line => "{line}")
+    + [result else ""]
+}
+
+test "whatever rivals do next, leaving after the last order gives the same result as staying" (
+  seed: Int,
+  has_computer: Bool,
+  kept: [MarkerCount; 3],
+  order: Order,
+  endings: [[Event; 4]; 8],
+) {
+  set_time_limit(120s)  // The claims about each outbox are checked at every call.
+  var contest = contest_in_last_turn(seed, has_computer, kept)
+  contest.act("ann", :order(order)) catch Refusal(_) { contest.act("ann", :order(:hold)) }
+
+  for events in endings {
+    var stayed = copy contest, left = copy contest
+    left.leave("ann")
+    for event in events[..] + [:time_runs_out] {
+      if left.flight is none { break }
+      if event is :leaves(:ann) | :acts(:ann, _) { continue }
+      stayed.apply(event)
+      left.apply(event)
+    }
+
+    for name in left.members.map(member => member.name) {
+      expect left.take_results(name) == stayed.take_results(name)
+    }
   }
 }

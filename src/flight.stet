@@ -258,6 +258,33 @@ pub spec fn Flight.has_no_marker_to_drop(self) -> Bool {
   }
 }
 
+// Nothing calls this. It proves that once a pilot has ordered in turn 24, their leaving changes
+// neither when that turn is flown nor what anyone's markers score, whatever the rivals have done.
+pub fn leaving_after_the_last_order_changes_no_result(
+  edit stayed: Flight,
+  name: Name,
+) -> ProofOnly<Bool> fails nothing {
+  proved require stayed.turns_flown == 23
+  proved require stayed.pilot_named(name) is some(pilot)
+    and pilot.order is not none
+    and not pilot.has_left
+  claim result
+
+  var left = copy stayed
+  left.leave(name)
+  is_flown_alike = left.has_all_orders() == stayed.has_all_orders()
+    and left.has_turn_for_person() == stayed.has_turn_for_person()
+    and left.is_over() == stayed.is_over()
+
+  stayed.fly_turn()
+  left.fly_turn()
+  _ = stayed.drop_last_markers()
+  _ = left.drop_last_markers()
+  proof_only(
+    is_flown_alike and every i, landed in stayed.pilots { left.pilots[i].marks == landed.marks },
+  )
+}
+
 // Each pilot has a name of their own, and all but these have left.
 pub spec fn Flight.is_flown_by(self, names: [Name]) -> Bool {
   every i, pilot in @pilots {
