@@ -21,6 +21,7 @@
 11. All that a log says really happened, and a row never changes once it's there.
 12. Asking for a log changes nothing in the flight, and nobody else is told.
 13. If I type the drop that the game offered, my marker never scores less than that offer, however late it arrives.
+14. Leaving after my order for turn 24 changes nobody's points, and doesn't change who wins.
 
 ## Other rules that a player would notice
 - Commands and names ignore case. A name is 1 to 12 letters, digits, `-` or `_`, and is unique within its contest.
@@ -45,6 +46,6 @@
 - An order counts for the turn in which it arrives, even if it was typed for one whose time has just run out. A turn may run up to 200 ms past its time, and still takes orders until it's flown.
 - A pilot who has left, or has dropped every marker, drifts on where rivals can watch. An order that they'd already given stands, and after that they hold. Their points stand too, and can win.
 - A pilot who disconnects can't rejoin that flight. The others fly on, even if only one is left.
-- A flight lands after turn 24, or sooner if no remaining pilot has a marker left. At the landing, each remaining pilot drops a marker automatically if it would score.
+- A flight lands after turn 24, or sooner if no remaining pilot has a marker left. At the landing, each remaining pilot drops a marker automatically if it would score, in seat order. For both, a person who leaves after their order for turn 24 was accepted counts as remaining. Rivals are still told that they left, and the contest still ends with its last person.
 - Top scorers share the win, and nobody wins with no points. The players stay together afterward, computer pilots included, and can `start` again.
 - A connection is closed for a line over 256 bytes, for falling 64 KB behind in reading, for reading nothing for a minute once its socket is full, or after ten minutes of silence before joining or in the middle of a line.

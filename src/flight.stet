@@ -6,7 +6,7 @@ import random
 import ./balloon { Balloon, Order }
 import ./command { Name }
 import ./computer
-import ./course { Course, Points }
+import ./course { Course, Points, Target }
 import ./land { Offset, Region }
 import ./leg { Leg, have_same_track }
 import ./notebook { Clue, feeling, recorded }
@@ -29,6 +29,10 @@ pub type Flight {
   claim every pilot in @pilots {
     pilot.notebook.clues.has(feeling(@sky, pilot.balloon.position.region(), pilot.balloon.layer))
   }
+  // A pilot who has finished has no order left to give.
+  claim every pilot in @pilots {
+    if pilot.presence == :finished { @turns_flown + Int(pilot.order is not none) >= turn_count }
+  }
   // The seed, the winds and the targets stay as they were at the launch.
   claim every method {
     @seed == old @seed and @sky == old @sky and @course == old @course
@@ -43,7 +47,7 @@ pub type Flight {
     every i, was in old @pilots {
       @pilots[i].name == was.name
         and @pilots[i].is_computer == was.is_computer
-        and if was.has_left { @pilots[i].has_left }
+        and if was.has_left() { @pilots[i].has_left() }
     }
   }
   claim every method {
@@ -223,25 +227,28 @@ pub spec fn Flight.has_computer_orders(self) -> Bool {
 pub fn Flight.leave(edit self, name: Name) {
   proved require @has_pilot(name)
   spec at = old @index_of(name)
-  claim @pilots == (old @pilots).with_item_at(at, (old @pilots)[at].after_leaving())
+  spec was = (old @pilots)[at]
+  claim @pilots[at].has_only_left(was)
+  claim @pilots[at].has_withdrawn() == (@turns_flown != 23 or was.order is none)
+  claim @pilots == (old @pilots).with_item_at(at, @pilots[at])
 
-  @pilots[@index_of(name)].leave()
+  @pilots[@index_of(name)].leave(is_last_turn: @turns_flown == turn_count - 1)
 }
 
-// For the landing: each remaining pilot drops a marker, if it would score.
+// For the landing: each pilot who hasn't withdrawn drops a marker, if it would score.
 pub fn Flight.drop_last_markers(edit self) -> List<Mark> {
   claim @has_no_marker_to_drop()
   claim if (old self).is_over() { @is_over() }
   claim result == last_marks(old @pilots, @course)
   claim every i, was in old @pilots {
-    if was.has_left { @pilots[i] == was } else { @pilots[i].has_only_dropped(was, @course) }
+    if was.has_withdrawn() { @pilots[i] == was } else { @pilots[i].has_only_dropped(was, @course) }
   }
 
   var marks = List<Mark>()
   for at, edit pilot in @pilots {
     invariant marks == last_marks((old @pilots)[..at], @course)
 
-    if pilot.has_left { continue }
+    if pilot.has_withdrawn() { continue }
     marks.push(pilot.drop_marker(@course) catch Refusal(_) { continue })
   }
 
@@ -249,12 +256,12 @@ pub fn Flight.drop_last_markers(edit self) -> List<Mark> {
 }
 
 spec fn last_marks(pilots: [Pilot], course: Course) -> [Mark] {
-  pilots.filter_map(pilot => if pilot.has_left { none } else { pilot.next_mark(course) })
+  pilots.filter_map(pilot => if pilot.has_withdrawn() { none } else { pilot.next_mark(course) })
 }
 
 pub spec fn Flight.has_no_marker_to_drop(self) -> Bool {
   every pilot in @pilots {
-    pilot.has_left or not pilot.can_score(@course, min_points: 0)
+    pilot.has_withdrawn() or not pilot.can_score(@course, min_points: 0)
   }
 }
 
@@ -267,7 +274,7 @@ pub fn leaving_after_the_last_order_changes_no_result(
   proved require stayed.turns_flown == 23
   proved require stayed.pilot_named(name) is some(pilot)
     and pilot.order is not none
-    and not pilot.has_left
+    and not pilot.has_left()
   claim result
 
   var left = copy stayed
@@ -276,10 +283,22 @@ pub fn leaving_after_the_last_order_changes_no_result(
     and left.has_turn_for_person() == stayed.has_turn_for_person()
     and left.is_over() == stayed.is_over()
 
+  prove is_flown_alike
   stayed.fly_turn()
   left.fly_turn()
+  prove every i, flown in stayed.pilots { left.pilots[i].balloon == flown.balloon }
+  prove every i, flown in stayed.pilots {
+    left.pilots[i].marks == flown.marks and left.pilots[i].has_withdrawn() == flown.has_withdrawn()
+  }
+
   _ = stayed.drop_last_markers()
   _ = left.drop_last_markers()
+  prove every i, landed in stayed.pilots {
+    every target: Target {
+      left.pilots[i].marks[Int(target)] == landed.marks[Int(target)]
+    }
+  }
+
   proof_only(
     is_flown_alike and every i, landed in stayed.pilots { left.pilots[i].marks == landed.marks },
   )
@@ -288,32 +307,33 @@ pub fn leaving_after_the_last_order_changes_no_result(
 // Each pilot has a name of their own, and all but these have left.
 pub spec fn Flight.is_flown_by(self, names: [Name]) -> Bool {
   every i, pilot in @pilots {
-    (pilot.has_left or names.has(pilot.name)) and every j in 0..i { @pilots[j].name != pilot.name }
+    (pilot.has_left() or names.has(pilot.name))
+      and every j in 0..i { @pilots[j].name != pilot.name }
   }
 }
 
 // There's a turn to fly, and a pilot who has yet to choose an order for it.
 pub spec fn Flight.is_waiting(self) -> Bool {
   @turns_flown < turn_count and any pilot in @pilots {
-    pilot.order is none and not pilot.has_left and pilot.marks.has(none)
+    pilot.order is none and not pilot.has_left() and pilot.marks.has(none)
   }
 }
 
 pub spec fn Flight.is_waiting_for_person(self) -> Bool {
   @turns_flown < turn_count and any pilot in @pilots {
-    not pilot.is_computer and pilot.order is none and not pilot.has_left and pilot.marks.has(none)
+    not pilot.is_computer and pilot.order is none and not pilot.has_left() and pilot.marks.has(none)
   }
 }
 
 pub spec fn Flight.has_competing_person(self) -> Bool {
   any pilot in @pilots {
-    not pilot.is_computer and not pilot.has_left and pilot.marks.has(none)
+    not pilot.is_computer and not pilot.has_withdrawn() and pilot.marks.has(none)
   }
 }
 
 pub fn Flight.has_all_orders(self) -> Bool {
   claim result == every pilot in @pilots {
-    pilot.order is not none or pilot.has_left or not pilot.marks.has(none)
+    pilot.order is not none or pilot.has_withdrawn() or not pilot.marks.has(none)
   }
 
   not @pilots.any(pilot => pilot.is_choosing())
@@ -322,12 +342,12 @@ pub fn Flight.has_all_orders(self) -> Bool {
 pub fn Flight.is_over(self) -> Bool {
   claim result
     == (@turns_flown >= 24
-      or every pilot in @pilots { pilot.has_left or not pilot.marks.has(none) })
+      or every pilot in @pilots { pilot.has_withdrawn() or not pilot.marks.has(none) })
 
   @turns_flown >= turn_count or not @pilots.any(pilot => pilot.is_competing())
 }
 
-// A person who's still here has a marker left, and a turn to use it in.
+// A person who hasn't withdrawn has a marker left, and a turn to use it in.
 pub fn Flight.has_turn_for_person(self) -> Bool {
   claim result == (@turns_flown < 24 and @has_competing_person())
 
@@ -347,7 +367,7 @@ pub fn Flight.fly_turn(edit self) {
 
   // A turn drops no marker, and makes nobody leave.
   claim every i, was in old @pilots {
-    @pilots[i].marks == was.marks and @pilots[i].has_left == was.has_left
+    @pilots[i].marks == was.marks and @pilots[i].presence == was.presence
   }
 
   // A balloon climbs now if, and only if, it burned last turn. A new burn is kept for the next.

@@ -26,7 +26,7 @@ spec fn look_alike(a: Pilot, b: Pilot) -> Bool {
     and a.last_drift == b.last_drift
     and (a.order is none) == (b.order is none)
     and a.marks == b.marks
-    and a.has_left == b.has_left
+    and a.presence == b.presence
     and have_same_track(a.log, b.log)
 }
 
@@ -157,6 +157,12 @@ pub fn computer_moves_show_only_their_drops(
   proof marks_are_public(a.pilots, b.pilots, a.computer_moves(), b.computer_moves(), a.course)
   marks_a = a.play_computers()
   marks_b = b.play_computers()
+  prove every i in 0..a.pilots.size {
+    every target: Target {
+      a.pilots[i].marks[Int(target)] == b.pilots[i].marks[Int(target)]
+    }
+  }
+
   prove every i in 0..a.pilots.size { a.pilots[i].marks == b.pilots[i].marks }
   proof_only(marks_a == marks_b and a.looks_like(b, viewer))
 }

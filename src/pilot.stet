@@ -8,6 +8,10 @@ import ./notebook { Clue, Notebook, feeling, is_true, recorded }
 import ./refusal { Refusal }
 import ./sky { Band, Sky, Wind, band_of }
 
+// A pilot who leaves with no order left to give has finished, and scores as if they'd stayed. One
+// who leaves any earlier has withdrawn, and drops no more markers.
+pub type Presence = present | finished | withdrawn
+
 pub type Pilot {
   pub readonly name: Name,
   pub readonly is_computer: Bool,
@@ -16,7 +20,7 @@ pub type Pilot {
   pub readonly order: Order? = none,             // for this turn
   pub readonly last_drift: Wind? = none,         // the wind that carried them last turn
   pub readonly marks: [Points?; 3] = [none; 3],  // what their marker scored at each target
-  pub readonly has_left: Bool = false,
+  pub readonly presence: Presence = :present,
   pub readonly log: List<Leg> = [],  // a leg for each turn flown, oldest first
 }
   claim if @order is some(order) { @balloon.obstacle_to(order) is none }
@@ -158,16 +162,24 @@ pub spec fn keeps_marks(before: Pilot, after: Pilot) -> Bool {
 }
 
 // Their points stand, and so does an order that they've given.
-pub fn Pilot.leave(edit self) {
-  claim self == (old self).after_leaving()
+pub fn Pilot.leave(edit self, is_last_turn: Bool) {
+  claim @has_only_left(old self)
 
-  @has_left = true
+  @presence = if is_last_turn and @order is not none { :finished } else { :withdrawn }
 }
 
-pub spec fn Pilot.after_leaving(self) -> Pilot { Pilot { ..self, has_left: true } }
+pub spec fn Pilot.has_only_left(self, was: Pilot) -> Bool {
+  @has_left() and self == Pilot { ..was, presence: @presence }
+}
 
-// A pilot who has left, or has dropped every marker, only drifts along. Nobody waits for them.
-pub fn Pilot.is_competing(self) -> Bool { not @has_left and @marks.any(mark => mark is none) }
+pub fn Pilot.has_left(self) -> Bool { @presence != :present }
+
+pub fn Pilot.has_withdrawn(self) -> Bool { @presence == :withdrawn }
+
+// A pilot who has withdrawn, or has dropped every marker, only drifts along. Nobody waits for them.
+pub fn Pilot.is_competing(self) -> Bool {
+  not @has_withdrawn() and @marks.any(mark => mark is none)
+}
 
 pub fn Pilot.is_choosing(self) -> Bool { @is_competing() and @order is none }
 
@@ -195,7 +207,7 @@ pub fn Pilot.after_turn(self, sky: Sky, sightings: [Clue]) -> Pilot {
   proved require @notebook.is_true_of(sky), every clue in sightings { is_true(clue, sky) }
   claim result.notebook.is_true_of(sky)
   claim result.balloon == @next_balloon(sky) and result.order is none and result.marks == @marks
-  claim result.name == @name and result.is_computer == @is_computer and result.has_left == @has_left
+  claim result.name == @name and result.is_computer == @is_computer and result.presence == @presence
   claim result.last_drift == sky.wind(@balloon.position.region(), result.balloon.layer)
   claim result.log == @log + [leg_flown(self, result.balloon, sky)]
   claim every clue: Clue {
@@ -215,6 +227,10 @@ pub fn Pilot.after_turn(self, sky: Sky, sightings: [Clue]) -> Pilot {
   notebook.record(:felt(region, balloon.layer, wind))
   notebook.record(felt_by(balloon, sky))
   spec felt = notebook.clues
+
+  // This step makes the proof quicker and steadier.
+  prove felt
+    == recorded(@notebook.clues, feelings(self, Pilot { ..self, balloon, order: none }, sky))
   for at, clue in sightings {
     invariant notebook.clues == recorded(felt, sightings[..at])
 
@@ -276,7 +292,7 @@ pub fn Pilot.appearance(self) -> Appearance {
     band: band_of(@balloon.layer),
     last_drift: @last_drift,
     is_choosing: @is_choosing(),
-    has_left: @has_left,
+    has_left: @has_left(),
     marks: @marks,
     score: @score(),
   }
@@ -287,6 +303,6 @@ pub proof fn secrets_dont_show(a: Pilot, b: Pilot) {
   require a.name == b.name, a.is_computer == b.is_computer
   require a.balloon.position == b.balloon.position, a.last_drift == b.last_drift
   require (a.balloon.layer + 1) / 2 == (b.balloon.layer + 1) / 2
-  require (a.order is none) == (b.order is none), a.marks == b.marks, a.has_left == b.has_left
+  require (a.order is none) == (b.order is none), a.marks == b.marks, a.presence == b.presence
   claim a.appearance() == b.appearance()
 }

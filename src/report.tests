@@ -21,6 +21,7 @@ data PlainPilot {
   drift: Text = "launching",
   points: Map<Text, Int> = Map(),  // by the target's letter
   has_left: Bool = false,
+  gets_last_drop: Bool = true,
   log: List<List<Text>> = [],  // each row's cells
 }
 
@@ -290,6 +291,7 @@ fn Game.leave(edit self, index: Size) {
   @real.leave(@pilots[index].name)
   @twin.leave(@pilots[index].name)
   @pilots[index].has_left = true
+  @pilots[index].gets_last_drop = @pilots[index].log.size == 23 and @pilots[index].order is not none
   names = @pilots.filter(pilot => not pilot.has_left).map(pilot => "{pilot.name}{pilot.tag()}")
   @news.push("{@pilots[index].name} left. Pilots: {names.join(", ")}.")
 }
@@ -383,7 +385,7 @@ fn Game.verdict(self) -> Text {
 
 fn Game.expect_landing(edit self, seed: Int) {
   for edit pilot in @pilots {
-    if not pilot.has_left and pilot.drop(@layout) is some(notice) { @news.push(notice) }
+    if pilot.gets_last_drop and pilot.drop(@layout) is some(notice) { @news.push(notice) }
   }
 
   @news.push("== Landed ==")
