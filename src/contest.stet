@@ -469,7 +469,13 @@ fn Contest.roll_call(self) -> Text {
   "Pilots: {@members.map(member => member.label()).join(", ")}."
 }
 
-pub fn Contest.tell(edit self, name: Name, text: Str) { @members[@index_of(name)].tell(text) }
+pub fn Contest.tell(edit self, name: Name, text: Str) {
+  claim every i, was in old @members {
+    @members[i] == if was.name == name { was.told(text) } else { was }
+  }
+
+  @members[@index_of(name)].tell(text)
+}
 
 fn Contest.tell_everyone(edit self, text: Str) {
   claim self == Contest { ..old self, members: @members } and @has_seats_of(old self)

@@ -248,6 +248,8 @@ pub fn a_turn_shows_only_its_drifts(edit a: Flight, edit b: Flight, viewer: Name
     if a.pilots[i].name == viewer { a.pilots[i].notebook.clues == b.pilots[i].notebook.clues }
   }
 
+  // This step makes the proof quicker and steadier.
+  prove every i in 0..a.pilots.size { have_same_track(a.pilots[i].log, b.pilots[i].log) }
   proof_only(a.looks_like(b, viewer))
 }
 
