@@ -130,6 +130,23 @@ test "nobody can restart a flight, on any of its turns" with scenarios {
   })
 }
 
+test "in the air, a bad line is refused for its form, and a good one whatever its name"
+    with scenarios {
+  with_server(() => {
+    launch("dawn", ["ann", "bob"], 7)
+    for line in ["invite ann", "dismiss ann", "dismiss zed"] {
+      expect say("ann", line) == "error: that contest is in the air; wait for it to land\n"
+    }
+
+    expect say("ann", "invite thirteen-long")
+      == "error: say `invite NAME` or `dismiss NAME`, with 1 to 12 letters, digits, - or _\n"
+    expect say("ann", "start x")
+      == "error: say `start`, or `start SEED` with a whole number from 0 to 9223372036854775807\n"
+    expect say("ann", "join dusk")
+      == "error: say `join CONTEST NAME`, each 1 to 12 letters, digits, - or _\n"
+  })
+}
+
 test "a burn lifts on the following turn, and can't be taken back" with scenarios {
   with_server(() => {
     launch("dawn", ["ann", "bob"], 1)
@@ -145,6 +162,42 @@ test "a burn lifts on the following turn, and can't be taken back" with scenario
 
     _ = say("bob", "hold")
     expect say("ann", "hold").contains("in layer 4, with 9 burns left.")
+  })
+}
+
+test "a pilot can't vent below layer 1, or burn above layer 6" with scenarios {
+  with_server(() => {
+    launch("dawn", ["ann", "bob"], 7)
+    _ = follow_while_bob_holds("vent vent")
+    expect say("ann", "vent") == "error: you can't go below layer 1\n"
+
+    expect after(follow_while_bob_holds("burn ".repeat(5)), "== Turn 8 of 24 ==")
+      .ends_with("\nYour order? (hold)\n")
+    expect say("ann", "burn") == "error: you can't go above layer 6\n"
+  })
+}
+
+test "a pilot runs out of fuel after ten burns" with scenarios {
+  with_server(() => {
+    launch("dawn", ["ann", "bob"], 7)
+    route = "burn burn hold vent vent ".repeat(3) + "burn hold vent burn burn"
+    expect after(follow_while_bob_holds(route), "== Turn 21 of 24 ==")
+      .contains(" in layer 4, rising to 5 this turn, with 1 burn left.\n")
+    expect after(follow_while_bob_holds("burn"), "== Turn 22 of 24 ==")
+      .contains(" with 0 burns left.\n")
+    expect say("ann", "burn") == "error: you're out of fuel\n"
+  })
+}
+
+test "a pilot who has chosen is shown just the people who are still choosing" with scenarios {
+  with_server(() => {
+    gather("dawn", ["ann", "bob", "cat"])
+    for line in ["invite robo", "start 7"] { _ = say("ann", line) }
+    _ = say("bob", "vent")
+    expect say("bob", "look").ends_with("\nYou chose to vent. Still choosing: ann, cat.\n")
+
+    close("cat")
+    expect say("bob", "look").ends_with("\nYou chose to vent. Still choosing: ann.\n")
   })
 }
 
@@ -188,6 +241,18 @@ fn follow(route: Str, pilots: [Str]) -> Text {
   }
 
   transcript + receive(pilots[0])
+}
+
+// Ann sends each command in turn, and bob holds after each of her orders. Returns all that she's
+// told.
+fn follow_while_bob_holds(route: Str) -> Text {
+  var transcript = ""
+  for command in route.words() {
+    transcript.add(say("ann", command))
+    if command != "drop" { _ = say("bob", "hold") }
+  }
+
+  transcript + receive("ann")
 }
 
 test "a flight lands when the last marker is down, and can be flown again" with scenarios {
@@ -637,6 +702,32 @@ test "a computer pilot stays seated, and flies the same flight again" with scena
   })
 }
 
+test "two computer pilots make the same drops on seed 7 as they always have" with scenarios {
+  with_server(() => {
+    gather("dawn", ["ann"])
+    for line in ["invite robo", "invite tin", "start 7"] { _ = say("ann", line) }
+
+    var drops = List<Text>(), reply = ""
+    for turn in 1..=24 {
+      reply = say("ann", "hold")
+      for line in reply.lines().filter(line => line.contains(" dropped a marker ")) {
+        (pilot, target) = (line.cut(' ').0, line.cut(',').0.last_bytes(1))
+        drops.push("{pilot} {target} {turn}")
+      }
+    }
+
+    expect drops == ["robo C 6", "robo B 11", "tin C 13", "robo A 15", "tin B 20", "tin A 24"]
+    expect reply.contains("""
+      == Landed ==
+       tin           A 70   B 40   C 70   180 points  (computer)
+       robo          A 70   B 20   C 70   160 points  (computer)
+       ann           A -    B -    C -    0 points
+      The true winds:
+      """)
+    expect reply.contains("\ntin wins!\n")
+  })
+}
+
 // On seed 8, these commands mark B and A, and a drop then marks C in turn 9.
 const route_to_last_marker = "burn burn burn drop hold drop vent burn hold vent"
 
@@ -921,6 +1012,17 @@ test "a late drop may score more than its offer" with scenarios {
   })
 }
 
+test "the landing may drop a marker for less than the last turn offered" with scenarios {
+  with_server(() => {
+    launch("dawn", ["ann", "bob"], 38)
+    expect after(follow("hold ".repeat(23), ["ann", "bob"]), "== Turn 24 of 24 ==")
+      .contains("B right below you (`drop 100` scores 100)")
+    expect follow("hold", ["ann", "bob"])
+      .contains("\nann dropped a marker 2 squares from B, for 40 points.\n")
+    expect say("ann", "drop 100") == not_launched
+  })
+}
+
 test "a drop is refused for bad points before anything else" with scenarios {
   line = each("drop 0", "drop 101", "drop -20", "drop a", "drop 70 70")
   with_server(() => {
@@ -962,6 +1064,30 @@ test "a pilot who leaves after their last order keeps their share of the win" wi
       The true winds:
       """)
     expect landing.contains("\nThe win is shared by ann, bob.\n")
+  })
+}
+
+test "a pilot who leaves after their last order shares the win when the turn runs out"
+    with scenarios {
+  scenarios.run(main, settings: ["--listen", "127.0.0.1:8090", "--turn-time", "2s"], () => {
+    gather("dawn", ["ann", "bob"])
+    expect say("ann", "start 3").contains("\nYou have 2s for each order, or else you hold.\n")
+    _ = follow("hold ".repeat(23), ["ann", "bob"])
+    _ = say("ann", "hold")
+    close("ann")
+    wait(2s)
+
+    transcript = receive("bob")
+    expect transcript.starts_with("""
+      ann has chosen.
+      ann left. Pilots: bob.
+      Time's up. Anyone who hasn't chosen holds.
+      ann dropped a marker 3 squares from C, for 20 points.
+      bob dropped a marker 3 squares from C, for 20 points.
+
+      == Landed ==
+      """)
+    expect transcript.contains("\nThe win is shared by ann, bob.\n")
   })
 }
 
