@@ -1,6 +1,6 @@
 // One game, from launch to landing. The sky and the pilots are private to this module, so the rest
 // of the server knows only what's in a View or a log, until the flight is over.
-part flight_secrecy
+part flight_terms, flight_leaving, flight_secrecy
 
 import random
 import ./balloon { Balloon, Order }
@@ -104,30 +104,6 @@ fn Flight.index_of(self, name: Name) -> Size {
   @pilots.find_where(pilot => pilot.name == name) else panic("only a flight's pilots play in it")
 }
 
-spec fn Flight.pilot_named(self, name: Name) -> Pilot? {
-  @pilots[try @pilots.find_where(pilot => pilot.name == name)]
-}
-
-pub spec fn Flight.has_pilot(self, name: Name) -> Bool { @pilot_named(name) is not none }
-
-pub spec fn Flight.has_computer(self, name: Name) -> Bool {
-  @pilot_named(name) is some(pilot) and pilot.is_computer
-}
-
-pub spec fn Flight.can_order(self, name: Name, order: Order) -> Bool {
-  @pilot_named(name) is some(pilot)
-    and pilot.is_choosing()
-    and pilot.balloon.obstacle_to(order) is none
-}
-
-pub spec fn Flight.has_order(self, name: Name, order: Order) -> Bool {
-  @pilot_named(name) is some(pilot) and pilot.order == order
-}
-
-pub spec fn Flight.can_score(self, name: Name, min_points: Points) -> Bool {
-  @pilot_named(name) is some(pilot) and pilot.can_score(@course, min_points)
-}
-
 pub fn Flight.give_order(edit self, name: Name, order: Order) fails Refusal {
   proved require @has_pilot(name)
 
@@ -200,30 +176,6 @@ fn Flight.computer_move(self, seat: Size) -> Move? {
   computer.choose(@view_from(seat), seat)
 }
 
-// The markers that these pilots' moves drop, in seat order.
-spec fn marks_of(pilots: [Pilot], moves: [Move?], course: Course) -> [Mark] {
-  last = pilots.last() else return []
-  earlier = marks_of(pilots[..pilots.size - 1], moves, course)
-  if moves.get(pilots.size - 1) is some(some(move))
-      and move.drops
-      and last.next_mark(course) is some(mark) {
-    earlier + [mark]
-  } else {
-    earlier
-  }
-}
-
-// Nothing about any person has changed since `earlier`.
-pub spec fn Flight.has_people_of(self, earlier: Flight) -> Bool {
-  @pilots.size == earlier.pilots.size
-    and every i, was in earlier.pilots { was.is_computer or @pilots[i] == was }
-}
-
-// Nobody is waiting for a computer pilot.
-pub spec fn Flight.has_computer_orders(self) -> Bool {
-  every pilot in @pilots { not (pilot.is_computer and pilot.is_choosing()) }
-}
-
 pub fn Flight.leave(edit self, name: Name) {
   proved require @has_pilot(name)
   spec at = old @index_of(name)
@@ -253,82 +205,6 @@ pub fn Flight.drop_last_markers(edit self) -> List<Mark> {
   }
 
   marks
-}
-
-spec fn last_marks(pilots: [Pilot], course: Course) -> [Mark] {
-  pilots.filter_map(pilot => if pilot.has_withdrawn() { none } else { pilot.next_mark(course) })
-}
-
-pub spec fn Flight.has_no_marker_to_drop(self) -> Bool {
-  every pilot in @pilots {
-    pilot.has_withdrawn() or not pilot.can_score(@course, min_points: 0)
-  }
-}
-
-// Nothing calls this. It proves that once a pilot has ordered in turn 24, their leaving changes
-// neither when that turn is flown nor what anyone's markers score, whatever the rivals have done.
-pub fn leaving_after_the_last_order_changes_no_result(
-  edit stayed: Flight,
-  name: Name,
-) -> ProofOnly<Bool> fails nothing {
-  proved require stayed.turns_flown == 23
-  proved require stayed.pilot_named(name) is some(pilot)
-    and pilot.order is not none
-    and not pilot.has_left()
-  claim result
-
-  var left = copy stayed
-  left.leave(name)
-  is_flown_alike = left.has_all_orders() == stayed.has_all_orders()
-    and left.has_turn_for_person() == stayed.has_turn_for_person()
-    and left.is_over() == stayed.is_over()
-
-  prove is_flown_alike
-  stayed.fly_turn()
-  left.fly_turn()
-  prove every i, flown in stayed.pilots { left.pilots[i].balloon == flown.balloon }
-  prove every i, flown in stayed.pilots {
-    left.pilots[i].marks == flown.marks and left.pilots[i].has_withdrawn() == flown.has_withdrawn()
-  }
-
-  _ = stayed.drop_last_markers()
-  _ = left.drop_last_markers()
-  prove every i, landed in stayed.pilots {
-    every target: Target {
-      left.pilots[i].marks[Int(target)] == landed.marks[Int(target)]
-    }
-  }
-
-  proof_only(
-    is_flown_alike and every i, landed in stayed.pilots { left.pilots[i].marks == landed.marks },
-  )
-}
-
-// Each pilot has a name of their own, and all but these have left.
-pub spec fn Flight.is_flown_by(self, names: [Name]) -> Bool {
-  every i, pilot in @pilots {
-    (pilot.has_left() or names.has(pilot.name))
-      and every j in 0..i { @pilots[j].name != pilot.name }
-  }
-}
-
-// There's a turn to fly, and a pilot who has yet to choose an order for it.
-pub spec fn Flight.is_waiting(self) -> Bool {
-  @turns_flown < turn_count and any pilot in @pilots {
-    pilot.order is none and not pilot.has_left() and pilot.marks.has(none)
-  }
-}
-
-pub spec fn Flight.is_waiting_for_person(self) -> Bool {
-  @turns_flown < turn_count and any pilot in @pilots {
-    not pilot.is_computer and pilot.order is none and not pilot.has_left() and pilot.marks.has(none)
-  }
-}
-
-pub spec fn Flight.has_competing_person(self) -> Bool {
-  any pilot in @pilots {
-    not pilot.is_computer and not pilot.has_withdrawn() and pilot.marks.has(none)
-  }
 }
 
 pub fn Flight.has_all_orders(self) -> Bool {
@@ -414,34 +290,6 @@ pub fn Flight.fly_turn(edit self) {
   sightings = @pilots.map(pilot => pilot.next_sighting(@sky))
   @pilots = @pilots.map(pilot => pilot.after_turn(@sky, sightings))
   @turns_flown += 1
-}
-
-// This is the same flight as `earlier`, in the same turn or the next, and it has lost no points,
-// clues, legs or orders.
-pub spec fn Flight.follows(self, earlier: Flight) -> Bool {
-  @sky == earlier.sky
-    and @course == earlier.course
-    and @pilots.size == earlier.pilots.size
-    and earlier.turns_flown <= @turns_flown <= earlier.turns_flown + 1
-    and every i, was in earlier.pilots {
-      pilot = @pilots[i]
-      pilot.name == was.name
-        and pilot.is_computer == was.is_computer
-        and keeps_marks(was, pilot)
-        and (every clue in was.notebook.clues { pilot.notebook.clues.has(clue) })
-        and pilot.log.size == was.log.size + @turns_flown - earlier.turns_flown
-        and (every at, leg in was.log { pilot.log[at] == leg })
-        and if @turns_flown == earlier.turns_flown {
-          pilot.balloon == was.balloon and (was.order is none or pilot.order == was.order)
-        } else {
-          (pilot.balloon.layer == was.balloon.layer + 1) == was.balloon.is_rising
-            and (was.order is none or pilot.balloon == was.next_balloon(@sky))
-        }
-    }
-}
-
-spec fn movement(before: Pilot, after: Pilot) -> Offset {
-  before.balloon.position.offset_to(after.balloon.position)
 }
 
 // All that one pilot may know. `pilots` has everyone in the order that they joined, `own` included.
