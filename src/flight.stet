@@ -208,17 +208,13 @@ pub fn Flight.drop_last_markers(edit self) -> List<Mark> {
 }
 
 pub fn Flight.has_all_orders(self) -> Bool {
-  claim result == every pilot in @pilots {
-    pilot.order is not none or pilot.has_withdrawn() or not pilot.marks.has(none)
-  }
+  claim result == every pilot in @pilots { not owes_order(pilot) }
 
   not @pilots.any(pilot => pilot.is_choosing())
 }
 
 pub fn Flight.is_over(self) -> Bool {
-  claim result
-    == (@turns_flown >= 24
-      or every pilot in @pilots { pilot.has_withdrawn() or not pilot.marks.has(none) })
+  claim result == (@turns_flown >= 24 or every pilot in @pilots { not is_contender(pilot) })
 
   @turns_flown >= turn_count or not @pilots.any(pilot => pilot.is_competing())
 }

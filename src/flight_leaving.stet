@@ -1,6 +1,14 @@
 // Proves what a pilot's leaving does to a flight. Nothing calls this code.
 part of flight
 
+// A pilot who has left has either withdrawn, or given their order for the last turn.
+pub proof fn nobody_waits_for_a_pilot_who_has_left(flight: Flight) {
+  require flight.turns_flown < turn_count
+  claim every pilot in flight.pilots {
+    if pilot.has_left() { not owes_order(pilot) }
+  }
+}
+
 // Once a pilot has ordered in turn 24, their leaving changes neither when that turn is flown nor
 // what anyone's markers score, whatever the rivals have done.
 pub fn leaving_after_the_last_order_changes_no_result(

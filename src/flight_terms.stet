@@ -33,23 +33,28 @@ pub spec fn Flight.can_score(self, name: Name, min_points: Points) -> Bool {
   @pilot_named(name) is some(pilot) and pilot.can_score(@course, min_points)
 }
 
+// The pilot may still score. This and `owes_order` are what `Pilot.is_competing` and
+// `Pilot.is_choosing` are checked against, so they don't call them.
+//
+// It matters that this asks `has_withdrawn`, and not `has_left`: a pilot who left after their last
+// order is still due a drop at the landing.
+spec fn is_contender(pilot: Pilot) -> Bool { not pilot.has_withdrawn() and pilot.marks.has(none) }
+
+// The pilot has yet to choose. Here `has_left` would give the same answer whenever there's a turn
+// to fly, as `nobody_waits_for_a_pilot_who_has_left` proves.
+spec fn owes_order(pilot: Pilot) -> Bool { is_contender(pilot) and pilot.order is none }
+
 // There's a turn to fly, and a pilot who has yet to choose an order for it.
 pub spec fn Flight.is_waiting(self) -> Bool {
-  @turns_flown < turn_count and any pilot in @pilots {
-    pilot.order is none and not pilot.has_left() and pilot.marks.has(none)
-  }
+  @turns_flown < turn_count and any pilot in @pilots { owes_order(pilot) }
 }
 
 pub spec fn Flight.is_waiting_for_person(self) -> Bool {
-  @turns_flown < turn_count and any pilot in @pilots {
-    not pilot.is_computer and pilot.order is none and not pilot.has_left() and pilot.marks.has(none)
-  }
+  @turns_flown < turn_count and any pilot in @pilots { not pilot.is_computer and owes_order(pilot) }
 }
 
 pub spec fn Flight.has_competing_person(self) -> Bool {
-  any pilot in @pilots {
-    not pilot.is_computer and not pilot.has_withdrawn() and pilot.marks.has(none)
-  }
+  any pilot in @pilots { not pilot.is_computer and is_contender(pilot) }
 }
 
 // Nobody is waiting for a computer pilot.
