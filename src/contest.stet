@@ -1,5 +1,5 @@
-// One contest: the people and computer pilots in it, their flight if they're in the air, and the
-// text that each person has yet to be sent.
+// One contest: the people and computer pilots in it, their flight if they're in the air, and who's
+// told what.
 part contest_terms
 
 import ./balloon { Order }
@@ -7,44 +7,13 @@ import ./chart
 import ./command { Action, Name }
 import ./course { Points }
 import ./flight { Flight, View, turn_count }
+import ./member { Member, Outbox }
 import ./pilot { Mark }
 import ./refusal { Refusal }
 import ./report
 
 const min_pilots = 2
 const max_pilots = 8
-const max_outbox_size = 64 << 10  // A player who falls further behind than this is disconnected.
-
-// What a player has yet to be sent. If `is_last` is set, their connection ends after that.
-pub data Outbox { text: Text = "", is_last: Bool = false }
-
-fn Outbox.add(edit self, text: Str) {
-  // Nothing is lost or reordered, unless the player is 64 KB behind and so is being disconnected.
-  claim @is_last == (old @is_last or old @text.size + text.size > 65_536)
-  claim if not @is_last { @text.bytes == old @text.bytes + text.bytes }
-
-  if @is_last { return }
-  @is_last = @text.size + text.size > max_outbox_size
-  @text.add(if @is_last { "You fell too far behind. Goodbye.\n" } else { text })
-}
-
-data Member { name: Name, is_computer: Bool = false, outbox: Outbox = Outbox {} }
-
-// Nobody would ever take a computer pilot's outbox, so it stays empty.
-fn Member.tell(edit self, text: Str) {
-  claim self
-    == if @is_computer {
-      old self
-    } else {
-      Member { ..old self, outbox: (old @outbox).with_text(text) }
-    }
-
-  if not @is_computer { @outbox.add(text) }
-}
-
-fn Member.label(self) -> Text {
-  if @is_computer { "{@name} (computer)" } else { "{@name}" }
-}
 
 pub type Contest {
   turn_time: Duration,
@@ -338,7 +307,7 @@ fn Contest.end_turn_if_ready(edit self) {
       self == old self
     } else {
       last Flight.play_computers returned drops
-        and every i, was in old @members { @members[i].is_shown(flight, was, drops) }
+        and every i, was in old @members { is_shown(@members[i], was, flight, drops) }
     }
   }
 
@@ -380,7 +349,7 @@ fn Contest.begin_turn(edit self) {
   claim @flight is some(flight)
     and flight.has_computer_orders()
     and last Flight.play_computers returned drops
-    and every i, was in old @members { @members[i].is_shown(flight, was, drops) }
+    and every i, was in old @members { is_shown(@members[i], was, flight, drops) }
 
   edit flight = @flight else panic("a turn is part of a flight")
   drops = report.marks(flight.play_computers())
@@ -405,7 +374,7 @@ fn Contest.end_turn(edit self) {
   claim @has_seats_of(old self)
   claim if @flight is some(flight) {
     last Flight.play_computers returned drops
-      and every i, was in old @members { @members[i].is_shown(flight, was, drops) }
+      and every i, was in old @members { is_shown(@members[i], was, flight, drops) }
   }
 
   @deadline = none

@@ -47,30 +47,16 @@ spec fn Contest.has_begun_turn_since(self, was: Contest) -> Bool {
   @flight is not none and @turns_flown() != was.turns_flown()
 }
 
-// A claim can't call a method that edits, so it calls these in place of `Outbox.add` and
-// `Member.tell`.
-fn Outbox.with_text(self, text: Str) -> Outbox {
-  var outbox = copy self
-  outbox.add(text)
-  outbox
-}
-
-fn Member.told(self, text: Str) -> Member {
-  var member = copy self
-  member.tell(text)
-  member
-}
-
 // All that a person has been told since `was` is these drops, and the report of their own view.
-spec fn Member.is_shown(self, flight: Flight, was: Member, drops: List<Mark>) -> Bool {
-  if was.is_computer { return self == was }
+spec fn is_shown(member: Member, was: Member, flight: Flight, drops: List<Mark>) -> Bool {
+  if was.is_computer { return member == was }
   flight.has_pilot(was.name)
     and flight.view(was.name) returns _
     and report.marks(drops) returns _
     and report.turn(flight.view(was.name)) returns _
     and was.told(report.marks(drops)) returns _
     and was.told(report.marks(drops)).told(report.turn(flight.view(was.name))) returns _
-    and self == was.told(report.marks(drops)).told(report.turn(flight.view(was.name)))
+    and member == was.told(report.marks(drops)).told(report.turn(flight.view(was.name)))
 }
 
 // All that a member has been told since `was` is the notice and, if a turn was flown, the computer
@@ -82,6 +68,6 @@ spec fn Contest.has_told(self, was: Contest, index: Size, notice: Str, drops: Li
   if @turns_flown() == was.turns_flown() {
     @members[index] == member
   } else {
-    @members[index].is_shown(flight, member, drops)
+    is_shown(@members[index], member, flight, drops)
   }
 }

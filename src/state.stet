@@ -3,7 +3,8 @@
 import shared_state { SharedState, Table, Visitor }
 import tasks
 import ./command { Action, Name }
-import ./contest { Contest, Outbox }
+import ./contest { Contest }
+import ./member { Outbox }
 import ./refusal { Refusal }
 
 const deadline_check_interval = 200ms
