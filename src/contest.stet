@@ -166,40 +166,23 @@ pub fn Contest.act(edit self, name: Name, action: Action) fails Refusal {
   claim before Flight.give_order(_, pilot, order) { pilot == name and action == :order(order) }
   claim before Flight.drop_marker(_, pilot, points) { pilot == name and action == :drop(points) }
 
-  // A player is shown their own view, and nobody else is told anything.
-  claim if succeeds and action is :look | :notebook and old @flight is some(flight) {
-    every i, was in old @members {
-      @members[i]
-        == if was.name != name {
-          was
-        } else if action == :look {
-          was.told(report.turn(flight.view(name)))
-        } else {
-          was.told(report.notebook(flight.view(name).own.notebook))
-        }
-    }
-  }
-
-  // Asking for a log changes nothing but the asker's outbox, which gets what they may read of it.
-  claim if succeeds and action is :log(named) and old @flight is some(flight) {
-    pilot = named else name
-    self == Contest { ..old self, members: @members } and every i, was in old @members {
-      @members[i]
-        == if was.name == name { was.told(report.log(pilot, flight.log(name, pilot))) } else { was }
+  // Asking changes nothing but the asker's outbox, which gets what they may read.
+  claim if succeeds and old @flight is some(flight) {
+    match action {
+      :look => @has_only_told(old self, name, report.turn(flight.view(name)))
+      :notebook => @has_only_told(old self, name, report.notebook(flight.view(name).own.notebook))
+      :log(pilot) => @has_only_told(
+        old self,
+        name,
+        report.log(pilot else name, flight.log(name, pilot else name)),
+      )
+      :start(_) | :order(_) | :drop(_) => true
     }
   }
 
   // An order tells rivals that the pilot has chosen, and not what.
   claim if succeeds and action is :order(_) {
-    if @has_begun_turn_since(old self) {
-      last Flight.play_computers returned drops and every i, was in old @members {
-        if was.name != name { @has_told(old self, i, "{name} has chosen.\n", drops) }
-      }
-    } else {
-      every i, was in old @members {
-        if was.name != name { @has_told(old self, i, "{name} has chosen.\n", []) }
-      }
-    }
+    @has_announced(old self, "{name} has chosen.\n", except: name)
   }
 
   // No player can cut a rival's turn short.
@@ -247,15 +230,7 @@ fn Contest.give_order(edit self, name: Name, order: Order) fails Refusal {
   proved require @has_person(name)
   claim before Flight.fly_turn(flight) { flight.has_order(name, order) and flight.has_all_orders() }
   claim if succeeds {
-    if @has_begun_turn_since(old self) {
-      last Flight.play_computers returned drops and every i, was in old @members {
-        if was.name != name { @has_told(old self, i, "{name} has chosen.\n", drops) }
-      }
-    } else {
-      every i, was in old @members {
-        if was.name != name { @has_told(old self, i, "{name} has chosen.\n", []) }
-      }
-    }
+    @has_announced(old self, "{name} has chosen.\n", except: name)
   }
 
   edit flight = @flight else fail Refusal.not_in_flight
@@ -271,12 +246,7 @@ fn Contest.drop_marker(edit self, name: Name, min_points: Points) fails Refusal 
   claim if succeeds {
     last Flight.drop_marker(_, dropper, _) returned mark
       and dropper == name
-      and if @has_begun_turn_since(old self) {
-        last Flight.play_computers returned drops
-          and every i in 0..@members.size { @has_told(old self, i, report.mark(mark), drops) }
-      } else {
-        every i in 0..@members.size { @has_told(old self, i, report.mark(mark), []) }
-      }
+      and @has_announced(old self, report.mark(mark), except: none)
   }
 
   edit flight = @flight else fail Refusal.not_in_flight
@@ -302,13 +272,8 @@ fn Contest.end_turn_if_ready(edit self) {
 
   claim if (old self).is_in_step() and (old self).has_computer_orders() { @is_live() }
   claim @has_seats_of(old self)
-  claim if @flight is some(flight) {
-    if @turns_flown() == old @turns_flown() {
-      self == old self
-    } else {
-      last Flight.play_computers returned drops
-        and every i, was in old @members { is_shown(@members[i], was, flight, drops) }
-    }
+  claim if @flight is not none {
+    if @turns_flown() == old @turns_flown() { self == old self } else { @has_shown_turn(old self) }
   }
 
   flight = @flight else return
@@ -346,10 +311,7 @@ fn Contest.begin_turn(edit self) {
   claim old @flight is some(was) and @flight is some(flight) and flight.has_people_of(was)
   claim last Clock.monotonic() returned now and @deadline == now + @turn_time
   claim @deadline is not none and @turns_flown() == old @turns_flown() and @has_seats_of(old self)
-  claim @flight is some(flight)
-    and flight.has_computer_orders()
-    and last Flight.play_computers returned drops
-    and every i, was in old @members { is_shown(@members[i], was, flight, drops) }
+  claim @has_computer_orders() and @has_shown_turn(old self)
 
   edit flight = @flight else panic("a turn is part of a flight")
   drops = report.marks(flight.play_computers())
@@ -372,10 +334,7 @@ fn Contest.end_turn(edit self) {
   claim if (old self).is_in_step() { @is_live() }
   claim @flight is none or (old @turns_flown() is some(flown) and @turns_flown() == flown + 1)
   claim @has_seats_of(old self)
-  claim if @flight is some(flight) {
-    last Flight.play_computers returned drops
-      and every i, was in old @members { is_shown(@members[i], was, flight, drops) }
-  }
+  claim if @flight is not none { @has_shown_turn(old self) }
 
   @deadline = none
   edit flight = @flight else panic("a turn is part of a flight")
@@ -439,9 +398,7 @@ fn Contest.roll_call(self) -> Text {
 }
 
 pub fn Contest.tell(edit self, name: Name, text: Str) {
-  claim every i, was in old @members {
-    @members[i] == if was.name == name { was.told(text) } else { was }
-  }
+  claim @has_only_told(old self, name, text)
 
   @members[@index_of(name)].tell(text)
 }

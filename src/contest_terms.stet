@@ -43,31 +43,53 @@ spec fn Contest.has_seats_of(self, was: Contest) -> Bool {
 
 spec fn Contest.turns_flown(self) -> Int? { @flight?.turns_flown }
 
-spec fn Contest.has_begun_turn_since(self, was: Contest) -> Bool {
-  @flight is not none and @turns_flown() != was.turns_flown()
+// All that has changed since `was` is that this member has been told the text.
+spec fn Contest.has_only_told(self, was: Contest, name: Name, text: Str) -> Bool {
+  self == Contest { ..was, members: @members }
+    and @members.size == was.members.size
+    and every i, member in was.members {
+      @members[i] == if member.name == name { member.told(text) } else { member }
+    }
+}
+
+// All that each member but `except` has been told since `was` is the notice, and then the new turn
+// if one has begun. This says nothing once the flight has landed.
+spec fn Contest.has_announced(self, was: Contest, notice: Str, except: Name?) -> Bool {
+  if @flight is some(flight) {
+    @members.size == was.members.size and every i, member in was.members {
+      if member.name != except {
+        if @turns_flown() == was.turns_flown() {
+          @members[i] == member.told(notice)
+        } else {
+          last Flight.play_computers returned drops
+            and is_shown(@members[i], member.told(notice), flight, drops)
+        }
+      }
+    }
+  }
+}
+
+// All that each member has been told since `was` is the turn that has just begun.
+spec fn Contest.has_shown_turn(self, was: Contest) -> Bool {
+  @flight is some(flight)
+    and @members.size == was.members.size
+    and last Flight.play_computers returned drops
+    and every i, member in was.members { is_shown(@members[i], member, flight, drops) }
 }
 
 // All that a person has been told since `was` is these drops, and the report of their own view.
 spec fn is_shown(member: Member, was: Member, flight: Flight, drops: List<Mark>) -> Bool {
   if was.is_computer { return member == was }
+
+  // Code that builds text could run out of memory. The prover supposes that a claim's own calls
+  // return, but not a spec function's, so this has to say that the call does.
   flight.has_pilot(was.name)
-    and flight.view(was.name) returns _
-    and report.marks(drops) returns _
-    and report.turn(flight.view(was.name)) returns _
-    and was.told(report.marks(drops)) returns _
-    and was.told(report.marks(drops)).told(report.turn(flight.view(was.name))) returns _
-    and member == was.told(report.marks(drops)).told(report.turn(flight.view(was.name)))
+    and told_turn(was, flight, drops) returns _
+    and member == told_turn(was, flight, drops)
 }
 
-// All that a member has been told since `was` is the notice and, if a turn was flown, the computer
-// pilots' drops and their own view. This says nothing once the flight has landed.
-spec fn Contest.has_told(self, was: Contest, index: Size, notice: Str, drops: List<Mark>) -> Bool {
-  flight = @flight else return true
-  if index >= @members.size or index >= was.members.size { return false }
-  member = was.members[index].told(notice)
-  if @turns_flown() == was.turns_flown() {
-    @members[index] == member
-  } else {
-    is_shown(@members[index], member, flight, drops)
-  }
+fn told_turn(member: Member, flight: Flight, drops: List<Mark>) -> Member {
+  proved require flight.has_pilot(member.name)
+
+  member.told(report.marks(drops)).told(report.turn(flight.view(member.name)))
 }
