@@ -39,7 +39,7 @@ pub type Contest {
   // A deadline is for one of the 24 turns.
   claim if @deadline is not none and @flight is some(flight) { flight.turns_flown < turn_count }
   // Seats change only by joining, leaving, inviting and dismissing.
-  claim every method except [join, invite, seat, leave, dismiss] { @has_seats_of(old self) }
+  claim every method except [join, invite, seat, leave, dismiss] { @seats() == old @seats() }
   // Nothing leaves a flight stuck.
   claim every method {
     if (old self).is_live() { @is_live() }
@@ -75,9 +75,8 @@ fn Contest.has_person(self, name: Name) -> Bool {
 
 pub fn Contest.join(edit self, name: Name) fails Refusal {
   claim never panics
-  claim succeeds == (old @flight is none and not (old @names()).has(name) and old @members.size < 8)
-  claim if succeeds { @names() == old @names() + [name] } else { self == old self }
-  claim if succeeds { @seats() == old @seats() + [(name, false)] }
+  claim succeeds == (old self).can_seat(name)
+  claim if succeeds { @seats() == old @seats() + [(name, false)] } else { self == old self }
 
   @seat(Member { name })
 }
@@ -85,7 +84,7 @@ pub fn Contest.join(edit self, name: Name) fails Refusal {
 pub fn Contest.invite(edit self, name: Name) fails Refusal {
   require not @is_empty()
   claim never panics
-  claim succeeds == (old @flight is none and not (old @names()).has(name) and old @members.size < 8)
+  claim succeeds == (old self).can_seat(name)
   claim if succeeds { @seats() == old @seats() + [(name, true)] } else { self == old self }
 
   @seat(Member { name, is_computer: true })
@@ -104,15 +103,7 @@ fn Contest.seat(edit self, member: Member) fails Refusal {
 pub fn Contest.dismiss(edit self, name: Name) fails Refusal {
   claim never panics
   claim succeeds == (old @flight is none and (old @seats()).has((name, true)))
-  claim if fails { self == old self }
-
-  // Only that computer pilot loses its seat, and never a person.
-  claim if succeeds {
-    every other: Name {
-      @has_person(other) == (old self).has_person(other)
-        and @names().has(other) == ((old @names()).has(other) and other != name)
-    }
-  }
+  claim if succeeds { @seats() == (old self).seats_without(name) } else { self == old self }
 
   if @flight is not none { fail Refusal.in_flight }
   if not @has_member(name) or @has_person(name) { fail Refusal.no_such_computer }
@@ -125,13 +116,9 @@ pub fn Contest.leave(edit self, name: Name) {
   claim never panics
 
   // Only this player loses their seat, unless the rest are all computer pilots.
-  claim every other: Name {
-    @has_person(other) == ((old self).has_person(other) and other != name)
-  }
-
-  claim @is_empty() or every other: Name {
-    @names().has(other) == ((old @names()).has(other) and other != name)
-  }
+  spec rest = (old self).seats_without(name)
+  claim @is_empty() == every seat in rest { seat.1 }
+  claim @is_empty() or @seats() == rest
 
   claim before Flight.fly_turn(flight) { flight.has_all_orders() }
 
@@ -171,11 +158,10 @@ pub fn Contest.act(edit self, name: Name, action: Action) fails Refusal {
     match action {
       :look => @has_only_told(old self, name, report.turn(flight.view(name)))
       :notebook => @has_only_told(old self, name, report.notebook(flight.view(name).own.notebook))
-      :log(pilot) => @has_only_told(
-        old self,
-        name,
-        report.log(pilot else name, flight.log(name, pilot else name)),
-      )
+      :log(named) => {
+        pilot = named else name
+        @has_only_told(old self, name, report.log(pilot, flight.log(name, pilot)))
+      }
       :start(_) | :order(_) | :drop(_) => true
     }
   }
@@ -219,7 +205,7 @@ fn Contest.start(edit self, name: Name, chosen_seed: Int?) fails Refusal {
   @flight = Flight(seed, @members.map(member => member.name), computers)
   prove @flight is some(launched)
     and launched.is_waiting_for_person()
-    and launched.is_flown_by(@names())
+    and launched.is_flown_by(@seats())
   sky = if chosen_seed is none { "an unknown sky" } else { "a sky of their choice, seed {seed}" }
   @tell_everyone("{name} launched the balloons into {sky}.\n{chart.legend}")
   @tell_everyone("You have {@turn_time} for each order, or else you hold.\n")
@@ -271,7 +257,7 @@ fn Contest.end_turn_if_ready(edit self) {
   }
 
   claim if (old self).is_in_step() and (old self).has_computer_orders() { @is_live() }
-  claim @has_seats_of(old self)
+  claim @seats() == old @seats()
   claim if @flight is not none {
     if @turns_flown() == old @turns_flown() { self == old self } else { @has_shown_turn(old self) }
   }
@@ -303,14 +289,14 @@ fn Contest.begin_turn(edit self) {
   proved require @turns_flown() is some(flown) and flown < turn_count
   claim never panics
   claim if old @flight is some(was)
-      and was.is_flown_by(old @names())
+      and was.is_flown_by(old @seats())
       and was.is_waiting_for_person() {
     @is_live()
   }
 
   claim old @flight is some(was) and @flight is some(flight) and flight.has_people_of(was)
   claim last Clock.monotonic() returned now and @deadline == now + @turn_time
-  claim @deadline is not none and @turns_flown() == old @turns_flown() and @has_seats_of(old self)
+  claim @deadline is not none and @turns_flown() == old @turns_flown() and @seats() == old @seats()
   claim @has_computer_orders() and @has_shown_turn(old self)
 
   edit flight = @flight else panic("a turn is part of a flight")
@@ -333,7 +319,7 @@ fn Contest.end_turn(edit self) {
 
   claim if (old self).is_in_step() { @is_live() }
   claim @flight is none or (old @turns_flown() is some(flown) and @turns_flown() == flown + 1)
-  claim @has_seats_of(old self)
+  claim @seats() == old @seats()
   claim if @flight is not none { @has_shown_turn(old self) }
 
   @deadline = none
@@ -356,7 +342,7 @@ fn Contest.land(edit self) {
   }
 
   claim never panics
-  claim @flight is none and @deadline is none and @has_seats_of(old self)
+  claim @flight is none and @deadline is none and @seats() == old @seats()
 
   @deadline = none
   var flight = @flight.take() else panic("only a flight can land")
@@ -404,14 +390,14 @@ pub fn Contest.tell(edit self, name: Name, text: Str) {
 }
 
 fn Contest.tell_everyone(edit self, text: Str) {
-  claim self == Contest { ..old self, members: @members } and @has_seats_of(old self)
+  claim self == Contest { ..old self, members: @members } and @seats() == old @seats()
   claim every i, was in old @members { @members[i] == was.told(text) }
 
   for edit member in @members { member.tell(text) }
 }
 
 fn Contest.tell_apart(edit self, name: Name, own: Str, rivals: Str) {
-  claim self == Contest { ..old self, members: @members } and @has_seats_of(old self)
+  claim self == Contest { ..old self, members: @members } and @seats() == old @seats()
   claim every i, was in old @members {
     @members[i] == was.told(if was.name == name { own } else { rivals })
   }

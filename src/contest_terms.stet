@@ -14,7 +14,7 @@ spec fn Contest.has_computer_orders(self) -> Bool {
 // The deadline and the members agree with the flight.
 spec fn Contest.is_in_step(self) -> Bool {
   flight = @flight else return @deadline is none
-  @deadline is not none and flight.is_flown_by(@names())
+  @deadline is not none and flight.is_flown_by(@seats())
 }
 
 // A command can be carried out.
@@ -29,16 +29,19 @@ spec fn Contest.allows(self, name: Name, action: Action) -> Bool {
   }
 }
 
-spec fn Contest.names(self) -> [Name] { @members.map(member => member.name) }
-
-// Each member's name, and whether they're a computer pilot.
+// Who's seated, in order: each member's name, and whether they're a computer pilot.
 spec fn Contest.seats(self) -> [(Name, Bool)] {
   @members.map(member => (member.name, member.is_computer))
 }
 
-spec fn Contest.has_seats_of(self, was: Contest) -> Bool {
-  @names() == was.names()
-    and every i, member in was.members { @members[i].is_computer == member.is_computer }
+// The contest is on the ground and has room, and nobody in it has this name.
+spec fn Contest.can_seat(self, name: Name) -> Bool {
+  @flight is none and @seats().size < 8 and every seat in @seats() { seat.0 != name }
+}
+
+// The seats that are left when this name gives one up.
+spec fn Contest.seats_without(self, name: Name) -> [(Name, Bool)] {
+  @seats().filter(seat => seat.0 != name)
 }
 
 spec fn Contest.turns_flown(self) -> Int? { @flight?.turns_flown }

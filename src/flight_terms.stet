@@ -11,10 +11,10 @@ pub spec fn Flight.has_computer(self, name: Name) -> Bool {
   @pilot_named(name) is some(pilot) and pilot.is_computer
 }
 
-// Each pilot has a name of their own, and all but these have left.
-pub spec fn Flight.is_flown_by(self, names: [Name]) -> Bool {
+// Each pilot has a name of their own, and has either left or is in one of a contest's seats.
+pub spec fn Flight.is_flown_by(self, seats: [(Name, Bool)]) -> Bool {
   every i, pilot in @pilots {
-    (pilot.has_left() or names.has(pilot.name))
+    (pilot.has_left() or seats.has((pilot.name, pilot.is_computer)))
       and every j in 0..i { @pilots[j].name != pilot.name }
   }
 }
