@@ -259,15 +259,12 @@ pub fn Flight.fly_turn(edit self) {
     }
   }
 
-  // The drift that's reported for a balloon is the one that it made.
-  claim every i, was in old @pilots { @pilots[i].last_drift?.drift() == movement(was, @pilots[i]) }
-
   // Each log keeps its legs, and gains the one that was just flown.
   claim every i, was in old @pilots {
     @pilots[i].log == was.log + [leg_flown(was, @pilots[i].balloon, @sky)]
   }
 
-  // The drift that's logged is the one that the balloon made.
+  // The drift that's logged, and so reported in the next turn, is the one that the balloon made.
   claim every i, was in old @pilots {
     @pilots[i].log.last()?.drift.drift() == movement(was, @pilots[i])
   }

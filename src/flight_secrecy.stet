@@ -23,7 +23,6 @@ spec fn look_alike(a: Pilot, b: Pilot) -> Bool {
     and a.is_computer == b.is_computer
     and a.balloon.position == b.balloon.position
     and share_a_band(a.balloon, b.balloon)
-    and a.last_drift == b.last_drift
     and (a.order is none) == (b.order is none)
     and a.marks == b.marks
     and a.presence == b.presence

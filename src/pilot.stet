@@ -18,7 +18,6 @@ pub type Pilot {
   pub readonly balloon: Balloon,
   pub readonly notebook: Notebook = Notebook(),
   pub readonly order: Order? = none,             // for this turn
-  pub readonly last_drift: Wind? = none,         // the wind that carried them last turn
   pub readonly marks: [Points?; 3] = [none; 3],  // what their marker scored at each target
   pub readonly presence: Presence = :present,
   pub readonly log: List<Leg> = [],  // a leg for each turn flown, oldest first
@@ -208,7 +207,6 @@ pub fn Pilot.after_turn(self, sky: Sky, sightings: [Clue]) -> Pilot {
   claim result.notebook.is_true_of(sky)
   claim result.balloon == @next_balloon(sky) and result.order is none and result.marks == @marks
   claim result.name == @name and result.is_computer == @is_computer and result.presence == @presence
-  claim result.last_drift == sky.wind(@balloon.position.region(), result.balloon.layer)
   claim result.log == @log + [leg_flown(self, result.balloon, sky)]
   claim every clue: Clue {
     result.notebook.clues.has(clue)
@@ -247,7 +245,7 @@ pub fn Pilot.after_turn(self, sky: Sky, sightings: [Clue]) -> Pilot {
     fuel: balloon.fuel,
   }
 
-  Pilot { ..self, balloon, notebook, order: none, last_drift: wind, log: @log + [leg] }
+  Pilot { ..self, balloon, notebook, order: none, log: @log + [leg] }
 }
 
 pub spec fn leg_flown(before: Pilot, after: Balloon, sky: Sky) -> Leg {
@@ -277,7 +275,7 @@ pub data Appearance {
   is_computer: Bool,
   position: Position,
   band: Band,
-  last_drift: Wind?,
+  last_drift: Wind?,  // the wind that carried them last turn
   is_choosing: Bool,
   has_left: Bool,
   marks: [Points?; 3],
@@ -290,19 +288,10 @@ pub fn Pilot.appearance(self) -> Appearance {
     is_computer: @is_computer,
     position: @balloon.position,
     band: band_of(@balloon.layer),
-    last_drift: @last_drift,
+    last_drift: @log.last()?.drift,
     is_choosing: @is_choosing(),
     has_left: @has_left(),
     marks: @marks,
     score: @score(),
   }
-}
-
-// Two pilots look the same whatever their orders, fuel, notebooks and layers within a band.
-pub proof fn secrets_dont_show(a: Pilot, b: Pilot) {
-  require a.name == b.name, a.is_computer == b.is_computer
-  require a.balloon.position == b.balloon.position, a.last_drift == b.last_drift
-  require (a.balloon.layer + 1) / 2 == (b.balloon.layer + 1) / 2
-  require (a.order is none) == (b.order is none), a.marks == b.marks, a.presence == b.presence
-  claim a.appearance() == b.appearance()
 }
