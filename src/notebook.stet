@@ -2,9 +2,10 @@
 import ./land { Region }
 import ./sky { Band, Layer, Sky, Wind, band_of }
 
+// Every balloon's drift is recorded as `seen`, the pilot's own included.
 pub type Clue =
   | felt(region: Region, layer: Layer, wind: Wind)  // The pilot was in that layer.
-  | seen(region: Region, band: Band, wind: Wind)    // A rival drifted in one of the band's layers.
+  | seen(region: Region, band: Band, wind: Wind)    // Someone drifted in one of the band's layers.
 
 pub spec fn is_true(clue: Clue, sky: Sky) -> Bool {
   match clue {
