@@ -325,8 +325,7 @@ pub fn Flight.log(self, viewer: Name, name: Name) -> List<Leg> fails Refusal {
     if name == viewer {
       result == pilot.log
     } else {
-      have_same_track(result, pilot.log)
-        and every leg in result { leg.order is none and leg.layer is none and leg.fuel is none }
+      have_same_track(result, pilot.log) and every leg in result { leg.secrets is none }
     }
   }
 

@@ -1,4 +1,5 @@
 import ./course { Target }
+import ./leg { Secrets }
 
 const names: List<Name> = ["ann", "bob", "cat"]
 
@@ -163,9 +164,12 @@ test "a log gains a leg as each turn is flown, and only its pilot reads its secr
 
   flight.fly_turn()
   drift = flight.sky.wind(launch.region(), 2)
-  watched = Leg { band: :low, over: launch.region(), drift, to: launch.moved(drift.drift()) }
-  expect flight.log("ann", "ann") == [Leg { ..watched, order: :vent, layer: 2, fuel: 10 }]
+  to = launch.moved(drift.drift())
+  watched = Leg { band: :low, over: launch.region(), drift, to, secrets: none }
+  expect flight.log("ann", "ann")
+    == [Leg { ..watched, secrets: Secrets { order: :vent, layer: 2, fuel: 10 } }]
   expect flight.log("bob", "ann") == [watched]
-  expect flight.log("bob", "bob").map(leg => leg.order) == [none]
+  expect flight.log("bob", "bob").map(leg => leg.secrets)
+    == [Secrets { order: none, layer: 3, fuel: 10 }]
   expect flight.log("ann", "cat") fails :no_such_pilot
 }

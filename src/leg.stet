@@ -8,11 +8,14 @@ pub data Leg {
   over: Region,  // where the drift began
   drift: Wind,
   to: Position,
+  secrets: Secrets?,  // none in the copy that a rival reads
+}
 
-  // These are the pilot's secrets. The order is also none if they gave none.
-  order: Order? = none,
-  layer: Layer? = none,
-  fuel: Fuel? = none,  // what was left afterward
+// What only the pilot knows about a leg.
+pub data Secrets {
+  order: Order?,  // none if they gave none
+  layer: Layer,
+  fuel: Fuel,  // what was left afterward
 }
 
 // Rivals would have watched the same flight. This lists what's public, and doesn't use
@@ -27,4 +30,6 @@ pub spec fn have_same_track(a: [Leg], b: [Leg]) -> Bool {
 }
 
 // Just what rivals could watch.
-pub fn Leg.without_secrets(self) -> Leg { Leg { band: @band, over: @over, drift: @drift, to: @to } }
+pub fn Leg.without_secrets(self) -> Leg {
+  Leg { band: @band, over: @over, drift: @drift, to: @to, secrets: none }
+}

@@ -3,7 +3,7 @@ import ./balloon { Balloon, Order }
 import ./command { Name }
 import ./course { Course, Points, Target, points_at, reach }
 import ./land { Position }
-import ./leg { Leg }
+import ./leg { Leg, Secrets }
 import ./notebook { Clue, Notebook, feeling, is_true, recorded }
 import ./refusal { Refusal }
 import ./sky { Band, Sky, Wind, band_of }
@@ -240,9 +240,7 @@ pub fn Pilot.after_turn(self, sky: Sky, sightings: [Clue]) -> Pilot {
     over: region,
     drift: wind,
     to: balloon.position,
-    order: @order,
-    layer: balloon.layer,
-    fuel: balloon.fuel,
+    secrets: Secrets { order: @order, layer: balloon.layer, fuel: balloon.fuel },
   }
 
   Pilot { ..self, balloon, notebook, order: none, log: @log + [leg] }
@@ -255,9 +253,7 @@ pub spec fn leg_flown(before: Pilot, after: Balloon, sky: Sky) -> Leg {
     over,
     drift: sky.wind(over, after.layer),
     to: after.position,
-    order: before.order,
-    layer: after.layer,
-    fuel: after.fuel,
+    secrets: Secrets { order: before.order, layer: after.layer, fuel: after.fuel },
   }
 }
 

@@ -119,16 +119,17 @@ fn log_row(cell: fn(LogColumn) -> Text) -> Text {
   " {row.trim_end()}\n"
 }
 
+// Returns none for a rival's secret, and for an order that wasn't given.
 fn log_cell(column: LogColumn, number: Int, leg: Leg) -> Text? {
   match column {
     :turn => "{number}"
-    :order => "{(try leg.order).name}"
-    :layer => "{try leg.layer}"
+    :order => "{(try leg.secrets?.order).name}"
+    :layer => "{try leg.secrets?.layer}"
     :band => "{leg.band.name}"
     :over => "{leg.over.label}"
     :drift => leg.drift.label()
     :to => coordinates(leg.to)
-    :burns => "{try leg.fuel}"
+    :burns => "{try leg.secrets?.fuel}"
   }
 }
 
