@@ -67,25 +67,12 @@ pub data Mark { pilot: Name, target: Target, distance: Size, points: Points }
 
 // The marker falls straight down, onto the square under the balloon.
 pub fn Pilot.drop_marker(edit self, course: Course, min_points: Points = 0) -> Mark fails Refusal {
-  claim if fails { self == old self } else { self == Pilot { ..old self, marks: @marks } }
+  claim succeeds == (old self).can_score(course, min_points)
   claim if succeeds {
-    result.distance == @balloon.position.distance_to(course.position_of(result.target))
-      and result.distance <= reach
-      and result.points == points_at(result.distance)
-      and not (old self).has_marked(result.target)
-      and @marks[Int(result.target)] == result.points
-      and @score() == (old self).score() + result.points
+    @has_only_dropped(old self, course) and (old self).next_mark(course) == result
+  } else {
+    self == old self
   }
-
-  claim succeeds == (old self).can_score(course, min_points) and not @can_score(course, min_points)
-  claim if succeeds { @has_only_dropped(old self, course) }
-  claim if succeeds {
-    (old self).next_mark(course) == result
-  } else if @next_mark(course) is some(mark) {
-    mark.points < min_points
-  }
-
-  claim keeps_marks(old self, self)
 
   target = course.target_in_reach(@balloon.position) else fail Refusal.out_of_reach
   if @has_marked(target) { fail Refusal.already_marked }
@@ -123,6 +110,34 @@ pub spec fn Pilot.has_only_dropped(self, was: Pilot, course: Course) -> Bool {
       @marks[Int(target)] == was.marks[Int(target)]
     }
   }
+}
+
+// These follow from the rule that `drop_marker` claims.
+pub proof fn a_drop_scores_what_is_announced_once(was: Pilot, pilot: Pilot, course: Course) {
+  require pilot.has_only_dropped(was, course)
+
+  // The pilot gains just the points that everyone is told of, at a target that they hadn't marked.
+  claim if was.next_mark(course) is some(mark) {
+    mark.distance == was.balloon.position.distance_to(course.position_of(mark.target))
+      and mark.distance <= reach
+      and mark.points == points_at(mark.distance)
+      and not was.has_marked(mark.target)
+      and pilot.marks[Int(mark.target)] == mark.points
+      and pilot.score() == was.score() + mark.points
+  }
+
+  // They lose no earlier points, and can't drop again from there.
+  claim keeps_marks(was, pilot) and not pilot.can_score(course, min_points: 0)
+}
+
+// A drop is refused only if there's no marker to drop, or it's worth less than was asked for.
+pub proof fn no_drop_that_scores_enough_is_refused(
+  pilot: Pilot,
+  course: Course,
+  min_points: Points,
+) {
+  claim pilot.can_score(course, min_points)
+    == (pilot.next_mark(course) is some(mark) and mark.points >= min_points)
 }
 
 // A computer pilot's whole turn. If it drops a marker, it does that first.
