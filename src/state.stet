@@ -1,5 +1,6 @@
 // The contests that all connections share. A change runs on a draft, so if it's refused or panics,
 // the state stays as it was and the other connections carry on.
+import clock
 import shared_state { SharedState, Table, Visitor }
 import tasks
 import ./command { Action, Name }
@@ -71,23 +72,19 @@ fn changes_to(contest: Name) -> tasks.Notify { contest_changed.derive_from_text(
 
 pub fn Seat.changes(self) -> tasks.Notify { changes_to(@contest) }
 
-pub fn Seat.invite(self, name: Name) fails Refusal {
-  shared_state.change(Shared, (state, tx) => {
-    state.contests.at_to_edit(@contest).invite(name)
-    tx.wake_all(@changes())
-  })
-}
+pub fn Seat.invite(self, name: Name) fails Refusal { @change(contest => contest.invite(name)) }
 
-pub fn Seat.dismiss(self, name: Name) fails Refusal {
-  shared_state.change(Shared, (state, tx) => {
-    state.contests.at_to_edit(@contest).dismiss(name)
-    tx.wake_all(@changes())
-  })
-}
+pub fn Seat.dismiss(self, name: Name) fails Refusal { @change(contest => contest.dismiss(name)) }
 
 pub fn Seat.act(self, action: Action) fails Refusal {
+  @change(contest => contest.act(@pilot, action))
+}
+
+// Changes this seat's contest, and wakes its players to send what they've been told.
+fn Seat.change(self, apply: pure fn(edit Contest) fails Refusal allowing clock.Rerunnable)
+    fails Refusal {
   shared_state.change(Shared, (state, tx) => {
-    state.contests.at_to_edit(@contest).act(@pilot, action)
+    apply(edit state.contests.at_to_edit(@contest))
     tx.wake_all(@changes())
   })
 }
