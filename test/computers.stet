@@ -1,8 +1,7 @@
 // Measures the computer pilots' skill and speed on the built server, beside one person who only
 // holds. README.md gives what this prints.
-import exec
 import net
-import settings
+import ./built_server { Server }
 import ./player { Player }
 
 const seed_count = 200
@@ -60,14 +59,7 @@ fn measure(port: net.Port, count: Size) {
 }
 
 fn main() {
-  program = Env.get("PROGRAM") else panic("PROGRAM isn't set")
-  port = settings.port("PORT") else panic("PORT isn't set")
-  command = exec.any_program(program, ["--listen", "127.0.0.1:{port}"])
-  :started(server) = exec.start(command, exec.Start { output: :pipe, error: :inherit })
-    else panic("the server didn't start")
-  if Exec.stream(server, :output)?.next() is none { panic("the server didn't start") }
-
-  for count in [1, 3, 7] { measure(port, count) }
-
-  if exec.stop(server, :term, 10s) is not :exited(0) { panic("the server didn't stop cleanly") }
+  server = Server.start()
+  for count in [1, 3, 7] { measure(server.port, count) }
+  server.stop()
 }

@@ -1,9 +1,8 @@
 // Flies many full contests at once on the built server, over real sockets.
 // Tests of behavior and races are in src/main.tests.
-import exec
 import net
-import settings
 import tasks
+import ./built_server { Server }
 import ./player { Player }
 
 const contest_count = 100
@@ -45,18 +44,12 @@ fn fly(edit players: List<Player>) {
 }
 
 fn main() {
-  program = Env.get("PROGRAM") else panic("PROGRAM isn't set")
-  port = settings.port("PORT") else panic("PORT isn't set")
-  command = exec.any_program(program, ["--listen", "127.0.0.1:{port}"])
-  :started(server) = exec.start(command, exec.Start { output: :pipe, error: :inherit })
-    else panic("the server didn't start")
-  if Exec.stream(server, :output)?.next() is none { panic("the server didn't start") }
-
+  server = Server.start()
   var contests = List<List<Player>>()
-  for contest in 0..contest_count { contests.push(gather(port, contest)) }
+  for contest in 0..contest_count { contests.push(gather(server.port, contest)) }
 
   tasks.each(edit contests, (_, players) => fly(edit players))
 
-  if exec.stop(server, :term, 10s) is not :exited(0) { panic("the server didn't stop cleanly") }
+  server.stop()
   contests[0][0].read_until("The server is shutting down.")
 }
