@@ -2,29 +2,10 @@
 // race can be repeated. Each connection is named after its pilot.
 import tasks
 import server/scenarios { checkpoint, close, send_sigterm, wait, write_bytes }
-
-fn with_server(scenario: fn()) {
-  scenarios.run(main, settings: ["--listen", "127.0.0.1:8090"], scenario)
-}
-
-// Sends text on the named connection, which stays open, and returns what arrives soon after.
-fn send(pilot: Str, text: Str) -> Text { write_bytes(pilot, text, 200ms).bytes().utf8_lossy() }
-
-fn say(pilot: Str, line: Str) -> Text { send(pilot, "{line}\n") }
-
-fn receive(pilot: Str) -> Text { send(pilot, "") }
-
-// Joins the pilots to a contest, and reads all that they're told about it.
-fn gather(contest: Str, pilots: [Str]) {
-  for pilot in pilots { _ = say(pilot, "join {contest} {pilot}") }
-  for pilot in pilots { _ = receive(pilot) }
-}
-
-// Gathers the pilots and launches them, and reads all that they're told about it.
-fn launch(contest: Str, pilots: [Str], seed: Int) {
-  gather(contest, pilots)
-  _ = say(pilots[0], "start {seed}")
-  for pilot in pilots { _ = receive(pilot) }
+import ./scenes/errors
+import ./scenes/helpers {
+  after, follow, follow_with_bob, gather, launch, launch_with_robo, receive, route_to_last_marker,
+  say, send, winning_route, with_server, with_turn_time,
 }
 
 test "players hear who joins and leaves their own contest" with scenarios {
@@ -55,11 +36,11 @@ test "a mistake is explained, and the player can try again" with scenarios {
   with_server(() => {
     gather("dawn", ["ann"])
     _ = receive("bob")
-    expect say("bob", "fly") == "error: that isn't a command; try `help`\n"
+    expect say("bob", "fly") == errors.unknown_command
     expect say("bob", "help").starts_with("Commands:\n")
-    expect say("bob", "join dawn ANN") == "error: that name is taken in this contest\n"
+    expect say("bob", "join dawn ANN") == errors.name_taken
     expect say("bob", "\r\njoin dawn bob\r") == "bob joined. Pilots: ann, bob.\n"
-    expect say("bob", "join dusk bob") == "error: you're already in a contest\n"
+    expect say("bob", "join dusk bob") == errors.already_joined
   })
 }
 
@@ -67,8 +48,7 @@ test "of nine players who join at once, eight get in" with scenarios {
   with_server(() => {
     replies = simulate(only: [], () => tasks.map_index(9, i => say("p{i}", "join dawn p{i}")))
     expect replies.count(reply => reply.contains(" joined. ")) == 8
-    expect replies.count(reply => reply.ends_with("error: that contest already has 8 pilots\n"))
-      == 1
+    expect replies.count(reply => reply.ends_with(errors.contest_full)) == 1
   })
 }
 
@@ -101,21 +81,17 @@ test "a shutdown doesn't wait for an idle player" with scenarios {
   })
 }
 
-const too_few_pilots =
-  "error: a flight needs at least 2 pilots; `invite NAME` adds a computer pilot\n"
-
 test "a flight needs two pilots, and takes nobody on once it's in the air" with scenarios {
   with_server(() => {
-    expect say("ann", "start").ends_with("error: join a contest first, with `join CONTEST NAME`\n")
+    expect say("ann", "start").ends_with(errors.not_joined)
     gather("dawn", ["ann"])
-    expect say("ann", "start") == too_few_pilots
-    expect say("ann", "burn").starts_with("error: the balloons haven't launched")
+    expect say("ann", "start") == errors.too_few_pilots
+    expect say("ann", "burn") == errors.not_in_flight
 
     gather("dawn", ["bob"])
     expect say("bob", "start").starts_with("bob launched the balloons into an unknown sky.\n")
-    in_the_air = "error: that contest is in the air; wait for it to land\n"
-    expect say("bob", "start") == in_the_air
-    expect say("cat", "join dawn cat").ends_with(in_the_air)
+    expect say("bob", "start") == errors.in_flight
+    expect say("cat", "join dawn cat").ends_with(errors.in_flight)
   })
 }
 
@@ -123,8 +99,7 @@ test "nobody can restart a flight, on any of its turns" with scenarios {
   with_server(() => {
     launch("dawn", ["ann", "bob"], 2)
     for _ in 0..24 {
-      expect say("bob", "start")
-        .ends_with("error: that contest is in the air; wait for it to land\n")
+      expect say("bob", "start").ends_with(errors.in_flight)
       _ = follow("hold", ["ann", "bob"])
     }
   })
@@ -135,15 +110,12 @@ test "in the air, a bad line is refused for its form, and a good one whatever it
   with_server(() => {
     launch("dawn", ["ann", "bob"], 7)
     for line in ["invite ann", "dismiss ann", "dismiss zed"] {
-      expect say("ann", line) == "error: that contest is in the air; wait for it to land\n"
+      expect say("ann", line) == errors.in_flight
     }
 
-    expect say("ann", "invite thirteen-long")
-      == "error: say `invite NAME` or `dismiss NAME`, with 1 to 12 letters, digits, - or _\n"
-    expect say("ann", "start x")
-      == "error: say `start`, or `start SEED` with a whole number from 0 to 9223372036854775807\n"
-    expect say("ann", "join dusk")
-      == "error: say `join CONTEST NAME`, each 1 to 12 letters, digits, - or _\n"
+    expect say("ann", "invite thirteen-long") == errors.bad_invite
+    expect say("ann", "start x") == errors.bad_seed
+    expect say("ann", "join dusk") == errors.bad_join
   })
 }
 
@@ -151,14 +123,14 @@ test "a burn lifts on the following turn, and can't be taken back" with scenario
   with_server(() => {
     launch("dawn", ["ann", "bob"], 1)
     expect say("ann", "burn") == "You chose to burn.\n"
-    expect say("ann", "hold") == "error: you've given your order for this turn, and it's final\n"
+    expect say("ann", "hold") == errors.already_ordered
     expect say("ann", "look").ends_with("You chose to burn. Still choosing: bob.\n")
 
     _ = say("bob", "hold")
     second_turn = receive("ann")
     expect second_turn.contains("in layer 3, rising to 4 this turn, with 9 burns left.")
     expect second_turn.ends_with("Your order? (burn, hold)\n")
-    expect say("ann", "vent") == "error: your burn lifts you this turn, and can't be taken back\n"
+    expect say("ann", "vent") == errors.rising
 
     _ = say("bob", "hold")
     expect say("ann", "hold").contains("in layer 4, with 9 burns left.")
@@ -168,12 +140,12 @@ test "a burn lifts on the following turn, and can't be taken back" with scenario
 test "a pilot can't vent below layer 1, or burn above layer 6" with scenarios {
   with_server(() => {
     launch("dawn", ["ann", "bob"], 7)
-    _ = follow_while_bob_holds("vent vent")
-    expect say("ann", "vent") == "error: you can't go below layer 1\n"
+    _ = follow_with_bob("vent vent", :holds)
+    expect say("ann", "vent") == errors.floor
 
-    expect after(follow_while_bob_holds("burn ".repeat(5)), "== Turn 8 of 24 ==")
+    expect after(follow_with_bob("burn ".repeat(5), :holds), "== Turn 8 of 24 ==")
       .ends_with("\nYour order? (hold)\n")
-    expect say("ann", "burn") == "error: you can't go above layer 6\n"
+    expect say("ann", "burn") == errors.ceiling
   })
 }
 
@@ -181,11 +153,11 @@ test "a pilot runs out of fuel after ten burns" with scenarios {
   with_server(() => {
     launch("dawn", ["ann", "bob"], 7)
     route = "burn burn hold vent vent ".repeat(3) + "burn hold vent burn burn"
-    expect after(follow_while_bob_holds(route), "== Turn 21 of 24 ==")
+    expect after(follow_with_bob(route, :holds), "== Turn 21 of 24 ==")
       .contains(" in layer 4, rising to 5 this turn, with 1 burn left.\n")
-    expect after(follow_while_bob_holds("burn"), "== Turn 22 of 24 ==")
+    expect after(follow_with_bob("burn", :holds), "== Turn 22 of 24 ==")
       .contains(" with 0 burns left.\n")
-    expect say("ann", "burn") == "error: you're out of fuel\n"
+    expect say("ann", "burn") == errors.no_fuel
   })
 }
 
@@ -229,36 +201,10 @@ test "eight pilots who order at once fly exactly one turn" with scenarios {
   })
 }
 
-// On seed 2, these commands mark all three targets in ten turns.
-const winning_route = "burn burn burn hold hold vent drop hold hold drop burn hold drop"
-
-// Each of the pilots sends each command in turn. Returns all that the first of them is told.
-fn follow(route: Str, pilots: [Str]) -> Text {
-  var transcript = ""
-  for command in route.words() {
-    transcript.add(say(pilots[0], command))
-    for pilot in pilots[1..] { _ = say(pilot, command) }
-  }
-
-  transcript + receive(pilots[0])
-}
-
-// Ann sends each command in turn, and bob holds after each of her orders. Returns all that she's
-// told.
-fn follow_while_bob_holds(route: Str) -> Text {
-  var transcript = ""
-  for command in route.words() {
-    transcript.add(say("ann", command))
-    if command != "drop" { _ = say("bob", "hold") }
-  }
-
-  transcript + receive("ann")
-}
-
 test "a flight lands when the last marker is down, and can be flown again" with scenarios {
   with_server(() => {
     launch("dawn", ["ann", "bob"], 2)
-    expect say("ann", "drop") == "error: no target is within 3 squares\n"
+    expect say("ann", "drop") == errors.out_of_reach
     transcript = follow(winning_route, ["ann", "bob"])
     expect transcript.count("(`drop ") >= 3
     expect transcript.count("bob dropped a marker") == 3
@@ -286,13 +232,9 @@ test "a flight lands when the last marker is down, and can be flown again" with 
 test "nobody waits for a pilot whose markers are all down" with scenarios {
   with_server(() => {
     launch("dawn", ["ann", "bob"], 2)
-    for command in winning_route.words() {
-      _ = say("ann", command)
-      if command != "drop" { _ = say("bob", command) }
-    }
-
+    _ = follow_with_bob(winning_route, :copies_ann)
     expect say("ann", "look").ends_with("Your markers are all down. Enjoy the view.\n")
-    expect say("ann", "vent") == "error: your markers are all down, so you only drift along\n"
+    expect say("ann", "vent") == errors.markers_down
     transcript = follow("hold ".repeat(14), ["bob"])
     expect transcript.contains("== Turn 24 of 24 ==") and transcript.contains("\nann wins!\n")
   })
@@ -303,10 +245,10 @@ test "a pilot who's left alone can still score, and is told the result" with sce
   with_server(() => {
     launch("dawn", ["ann", "bob"], 2)
     if bob_leaves_first { close("bob") }
-    var transcript = ""
-    for command in winning_route.words() {
-      transcript.add(say("ann", command))
-      if not bob_leaves_first and command != "drop" { _ = say("bob", command) }
+    transcript = if bob_leaves_first {
+      follow(winning_route, ["ann"])
+    } else {
+      follow_with_bob(winning_route, :copies_ann)
     }
 
     // Ann's markers are all down, so bob's leaving lands the flight.
@@ -453,7 +395,7 @@ test "a silent pilot holds when time is up, and each turn gets the whole time" w
 }
 
 test "a flight lands by itself if everyone is silent, and then the clock stops" with scenarios {
-  scenarios.run(main, settings: ["--listen", "127.0.0.1:8090", "--turn-time", "2s"], () => {
+  with_turn_time("2s", () => {
     launch("dawn", ["ann", "bob"], 2)
     wait(60s)
     transcript = receive("ann")
@@ -471,10 +413,8 @@ fn drift_to_landing(start: Str) -> Text {
   transcript + receive("ann")
 }
 
-fn after(text: Str, marker: Str) -> Str { text.cut_text(marker).1 else panic("no `{marker}`") }
-
 test "each unknown sky is new, and its seed is secret until the landing" with scenarios {
-  scenarios.run(main, settings: ["--listen", "127.0.0.1:8090", "--turn-time", "1s"], () => {
+  with_turn_time("1s", () => {
     gather("dawn", ["ann", "bob"])
     var skies = Set<Text>()
     for _ in 0..2 {
@@ -547,7 +487,7 @@ test "a rival who stops reading doesn't hold up the flight, and is cut off" with
 }
 
 test "a player who falls 64 KB behind is told so, and loses their seat" with scenarios {
-  scenarios.run(main, settings: ["--listen", "127.0.0.1:8090", "--turn-time", "1s"], () => {
+  with_turn_time("1s", () => {
     launch("dawn", ["ann", "bob"], 2)
 
     // The looks fill bob's socket, and then two flights' turns overflow his outbox.
@@ -579,7 +519,7 @@ test "a rival who keeps talking doesn't put the deadline off" with scenarios {
 
 test "a burn that races the deadline is carried out exactly once" with scenarios {
   delay = each(0..8)
-  scenarios.run(main, settings: ["--listen", "127.0.0.1:8090", "--turn-time", "2s"], () => {
+  with_turn_time("2s", () => {
     launch("dawn", ["ann", "bob", "cat"], 2)
     wait(1s + 100ms * delay)
     replies = simulate(only: [], () => tasks.map(["ann", "bob"], pilot => say(pilot, "burn")))
@@ -615,10 +555,10 @@ test "a computer pilot counts toward the two that a flight needs" with scenarios
     gather("dawn", ["ann"])
     help = say("ann", "help")
     expect help.contains("\n  invite NAME ") and help.contains("\n  dismiss NAME ")
-    expect say("ann", "start") == too_few_pilots
+    expect say("ann", "start") == errors.too_few_pilots
     expect say("ann", "invite Robo") == "robo joined. Pilots: ann, robo (computer).\n"
     expect say("ann", "dismiss robo") == "robo left. Pilots: ann.\n"
-    expect say("ann", "start") == too_few_pilots
+    expect say("ann", "start") == errors.too_few_pilots
   })
 }
 
@@ -632,21 +572,18 @@ test "inviting and dismissing are refused for a bad name, or from outside" with 
       ("ann", "invite ann"),
       ("new", "join dawn robo"),
     ] {
-      expect say(pilot, line) == "error: that name is taken in this contest\n"
+      expect say(pilot, line) == errors.name_taken
     }
 
     for line in ["dismiss ann", "dismiss zed"] {
-      expect say("ann", line) == "error: no computer pilot has that name\n"
+      expect say("ann", line) == errors.no_such_computer
     }
 
     for line in ["invite", "dismiss a b", "invite thirteen-long"] {
-      expect say("ann", line)
-        == "error: say `invite NAME` or `dismiss NAME`, with 1 to 12 letters, digits, - or _\n"
+      expect say("ann", line) == errors.bad_invite
     }
 
-    for line in ["invite zed", "dismiss robo"] {
-      expect say("new", line) == "error: join a contest first, with `join CONTEST NAME`\n"
-    }
+    for line in ["invite zed", "dismiss robo"] { expect say("new", line) == errors.not_joined }
   })
 }
 
@@ -654,8 +591,8 @@ test "computer pilots take seats, and any person can dismiss one" with scenarios
   with_server(() => {
     gather("dawn", ["ann"])
     for number in 1..=7 { _ = say("ann", "invite c{number}") }
-    full = "error: that contest already has 8 pilots\n"
-    expect say("ann", "invite c8") == full and say("bob", "join dawn bob").ends_with(full)
+    expect say("ann", "invite c8") == errors.contest_full
+      and say("bob", "join dawn bob").ends_with(errors.contest_full)
 
     _ = say("ann", "dismiss c3")
     expect say("bob", "join dawn bob").starts_with("bob joined.")
@@ -666,13 +603,6 @@ test "computer pilots take seats, and any person can dismiss one" with scenarios
   })
 }
 
-// Seats robo beside ann, and returns what she's told at the launch.
-fn launch_with_robo(seed: Int) -> Text {
-  gather("dawn", ["ann"])
-  _ = say("ann", "invite robo")
-  say("ann", "start {seed}")
-}
-
 test "nobody waits for a computer pilot, or changes the seats in the air" with scenarios {
   with_server(() => {
     first_turn = launch_with_robo(7)
@@ -680,9 +610,7 @@ test "nobody waits for a computer pilot, or changes the seats in the air" with s
       "\n 2 robo          10,13  middle  launching    0 points  (computer)\n"
     )
     expect first_turn.ends_with("\nYour order? (burn, hold, vent)\n")
-    for line in ["invite zed", "dismiss robo"] {
-      expect say("ann", line) == "error: that contest is in the air; wait for it to land\n"
-    }
+    for line in ["invite zed", "dismiss robo"] { expect say("ann", line) == errors.in_flight }
 
     second_turn = say("ann", "hold")
     expect second_turn.starts_with("You chose to hold.\n\n== Turn 2 of 24 ==\n")
@@ -728,9 +656,6 @@ test "two computer pilots make the same drops on seed 7 as they always have" wit
   })
 }
 
-// On seed 8, these commands mark B and A, and a drop then marks C in turn 9.
-const route_to_last_marker = "burn burn burn drop hold drop vent burn hold vent"
-
 // The text is just robo's drops, and then a landing at which ann has all of that route's points.
 fn expect_drops_and_landing(text: Str) {
   (drops, result) = text.cut_text("\n== Landed ==\n")
@@ -753,11 +678,7 @@ test "a computer pilot flies the rest at once when the last person with a marker
   with_server(() => {
     gather("dawn", ["ann", "bob"])
     for line in ["invite robo", "start 8"] { _ = say("ann", line) }
-    for command in route_to_last_marker.words() {
-      _ = say("ann", command)
-      if command != "drop" { _ = say("bob", "hold") }
-    }
-
+    _ = follow_with_bob(route_to_last_marker, :holds)
     expect say("ann", "drop").ends_with("ann dropped a marker 1 square from C, for 70 points.\n")
     wait(50s)
     expect receive("ann") == ""
@@ -794,7 +715,7 @@ test "of those who invite and join at once, just one gets the last seat" with sc
     for number in 1..=5 { _ = say("ann", "invite c{number}") }
     lines = [("ann", "invite c6"), ("bob", "invite c7"), ("cat", "join dawn cat")]
     replies = simulate(only: [], () => tasks.map(lines, ((pilot, line)) => say(pilot, line)))
-    expect replies.count(reply => reply.contains("error: that contest already has 8 pilots\n")) == 2
+    expect replies.count(reply => reply.contains(errors.contest_full)) == 2
   })
 }
 
@@ -804,8 +725,7 @@ test "a dismissal that races the launch either comes first or is refused" with s
     _ = say("ann", "invite robo")
     lines = [("ann", "start 7"), ("bob", "dismiss robo")]
     replies = simulate(only: [], () => tasks.map(lines, ((pilot, line)) => say(pilot, line)))
-    expect replies[1].contains("robo left.")
-      != replies[1].contains("error: that contest is in the air")
+    expect replies[1].contains("robo left.") != replies[1].contains(errors.in_flight)
     expect replies[1].contains("robo left.") != say("ann", "look").contains("(computer)")
   })
 }
@@ -862,7 +782,7 @@ test "a log leaves out the turn that's being chosen, and nobody else hears of it
 }
 
 test "a log has no order for a turn that ran out" with scenarios {
-  scenarios.run(main, settings: ["--listen", "127.0.0.1:8090", "--turn-time", "1s"], () => {
+  with_turn_time("1s", () => {
     _ = launch_with_robo(7)
     wait(1s)
     expect receive("ann").starts_with("Time's up.")
@@ -874,11 +794,7 @@ test "a log has no order for a turn that ran out" with scenarios {
 test "a log goes on after a pilot's last marker" with scenarios {
   with_server(() => {
     launch("dawn", ["ann", "bob"], 8)
-    for command in route_to_last_marker.words() {
-      _ = say("ann", command)
-      if command != "drop" { _ = say("bob", "hold") }
-    }
-
+    _ = follow_with_bob(route_to_last_marker, :holds)
     _ = say("ann", "drop")
     _ = say("bob", "hold")
     expect receive("ann").contains("== Turn 10 of 24 ==")
@@ -890,24 +806,21 @@ test "a log goes on after a pilot's last marker" with scenarios {
   })
 }
 
-const not_launched = "error: the balloons haven't launched; say `start` when everyone is here\n"
-
 test "a log is refused for a bad name, from outside, on the ground, or for a stranger"
     with scenarios {
   with_server(() => {
     gather("dawn", ["ann"])
     _ = receive("new")
     for line in ["log", "log zed"] {
-      expect say("ann", line) == not_launched
-      expect say("new", line) == "error: join a contest first, with `join CONTEST NAME`\n"
+      expect say("ann", line) == errors.not_in_flight
+      expect say("new", line) == errors.not_joined
     }
 
-    bad_log = "error: say `log` or `log NAME`\n"
-    for pilot in ["ann", "new"] { expect say(pilot, "log a b") == bad_log }
+    for pilot in ["ann", "new"] { expect say(pilot, "log a b") == errors.bad_log }
 
     for line in ["invite robo", "start 7"] { _ = say("ann", line) }
-    expect say("ann", "log zed") == "error: no pilot in this flight has that name\n"
-    for line in ["log a b", "log thirteen-long"] { expect say("ann", line) == bad_log }
+    expect say("ann", "log zed") == errors.no_such_pilot
+    for line in ["log a b", "log thirteen-long"] { expect say("ann", line) == errors.bad_log }
   })
 }
 
@@ -915,7 +828,7 @@ test "the logs end with the landing, and the next flight's are empty" with scena
   with_server(() => {
     _ = launch_with_robo(7)
     expect follow("hold ".repeat(24), ["ann"]).contains("== Landed ==")
-    expect say("ann", "log") == not_launched
+    expect say("ann", "log") == errors.not_in_flight
 
     _ = say("ann", "start 7")
     expect say("ann", "log") == "Log of ann:\n" + log_headings
@@ -961,8 +874,6 @@ test "a log that races the turn's last order has all of that turn or none of it"
   })
 }
 
-const too_few_points = "error: a marker would score less than that from here\n"
-
 test "a drop for some points is carried out only if it would score them" with scenarios {
   with_server(() => {
     launch("dawn", ["ann", "bob"], 13)
@@ -970,22 +881,22 @@ test "a drop for some points is carried out only if it would score them" with sc
     expect after(follow("hold ".repeat(6), ["ann", "bob"]), "== Turn 7 of 24 ==").contains(
       "\nTargets: A 1 south (`drop 70` scores 70); B 9 north, 14 east; C 1 north, 12 east.\n"
     )
-    expect say("ann", "drop 71") == too_few_points and receive("bob") == ""
+    expect say("ann", "drop 71") == errors.too_few_points and receive("bob") == ""
 
     notice = "ann dropped a marker 1 square from A, for 70 points.\n"
     expect say("ann", "DROP 70") == notice and receive("bob") == notice
-    expect say("ann", "drop 100") == "error: you've already marked this target\n"
+    expect say("ann", "drop 100") == errors.already_marked
   })
 }
 
 test "an offered drop that misses the deadline keeps its marker, and a bare one doesn't"
     with scenarios {
-  scenarios.run(main, settings: ["--listen", "127.0.0.1:8090", "--turn-time", "1s"], () => {
+  with_turn_time("1s", () => {
     _ = launch_with_robo(13)
     _ = follow("hold ".repeat(6), ["ann"])
     wait(800ms)
     expect receive("ann").starts_with("Time's up.")
-    expect say("ann", "drop 70") == too_few_points
+    expect say("ann", "drop 70") == errors.too_few_points
     expect say("ann", "drop") == "ann dropped a marker 3 squares from A, for 20 points.\n"
   })
 }
@@ -994,11 +905,11 @@ test "an offered drop that a rival's order overtakes keeps its marker" with scen
   with_server(() => {
     launch("dawn", ["ann", "bob"], 13)
     _ = follow("hold ".repeat(7), ["ann", "bob"])
-    expect say("ann", "drop 70") == too_few_points
+    expect say("ann", "drop 70") == errors.too_few_points
     expect say("ann", "look").contains("A 3 south (`drop 20` scores 20)")
 
     _ = follow("hold", ["ann", "bob"])
-    expect say("ann", "drop 70") == "error: no target is within 3 squares\n"
+    expect say("ann", "drop 70") == errors.out_of_reach
   })
 }
 
@@ -1019,7 +930,7 @@ test "the landing may drop a marker for less than the last turn offered" with sc
       .contains("B right below you (`drop 100` scores 100)")
     expect follow("hold", ["ann", "bob"])
       .contains("\nann dropped a marker 2 squares from B, for 40 points.\n")
-    expect say("ann", "drop 100") == not_launched
+    expect say("ann", "drop 100") == errors.not_in_flight
   })
 }
 
@@ -1028,13 +939,12 @@ test "a drop is refused for bad points before anything else" with scenarios {
   with_server(() => {
     gather("dawn", ["ann", "bob"])
     _ = receive("new")
-    bad_drop = "error: say `drop`, or `drop POINTS` with a whole number from 1 to 100\n"
-    for pilot in ["ann", "new"] { expect say(pilot, line) == bad_drop }
-    expect say("ann", "drop 70") == not_launched
-    expect say("new", "drop 70") == "error: join a contest first, with `join CONTEST NAME`\n"
+    for pilot in ["ann", "new"] { expect say(pilot, line) == errors.bad_drop }
+    expect say("ann", "drop 70") == errors.not_in_flight
+    expect say("new", "drop 70") == errors.not_joined
 
     _ = say("ann", "start 13")
-    expect say("ann", line) == bad_drop
+    expect say("ann", line) == errors.bad_drop
   })
 }
 
@@ -1069,7 +979,7 @@ test "a pilot who leaves after their last order keeps their share of the win" wi
 
 test "a pilot who leaves after their last order shares the win when the turn runs out"
     with scenarios {
-  scenarios.run(main, settings: ["--listen", "127.0.0.1:8090", "--turn-time", "2s"], () => {
+  with_turn_time("2s", () => {
     gather("dawn", ["ann", "bob"])
     expect say("ann", "start 3").contains("\nYou have 2s for each order, or else you hold.\n")
     _ = follow("hold ".repeat(23), ["ann", "bob"])
