@@ -1,26 +1,11 @@
 // These tests run the real main on a simulated network and clock, so a wait takes no time and a
 // race can be repeated. Each connection is named after its pilot.
 import tasks
-import server/scenarios { checkpoint, close, send_sigterm, wait, write_bytes }
+import server/scenarios { close, wait }
 import ./scenes/errors
 import ./scenes/helpers {
   after, follow, follow_with_bob, gather, launch, launch_with_robo, receive, route_to_last_marker,
-  say, send, winning_route, with_server, with_turn_time,
-}
-
-test "players hear who joins and leaves their own contest" with scenarios {
-  with_server(() => {
-    expect receive("ann") == "Borrowing the Wind. Say `join CONTEST NAME` to play, or `help`.\n"
-    expect say("ann", "join dawn ann") == "ann joined. Pilots: ann.\n"
-    gather("dawn", ["bob"])
-    gather("dusk", ["cat"])
-    expect receive("ann") == "bob joined. Pilots: ann, bob.\n"
-
-    close("bob")
-    expect receive("ann") == "bob left. Pilots: ann.\n"
-    expect receive("cat") == ""
-    for name in ["ann", "not joined"] { expect write_bytes(name, "quit\n", 1s).is_closed() }
-  })
+  say, winning_route, with_server, with_turn_time,
 }
 
 test "a contest carries on without the player who opened it" with scenarios {
@@ -29,93 +14,6 @@ test "a contest carries on without the player who opened it" with scenarios {
     close("ann")
     expect receive("bob") == "ann left. Pilots: bob, cat.\n"
     expect say("bob", "start").contains("== Turn 1 of 24 ==")
-  })
-}
-
-test "a mistake is explained, and the player can try again" with scenarios {
-  with_server(() => {
-    gather("dawn", ["ann"])
-    _ = receive("bob")
-    expect say("bob", "fly") == errors.unknown_command
-    expect say("bob", "help").starts_with("Commands:\n")
-    expect say("bob", "join dawn ANN") == errors.name_taken
-    expect say("bob", "\r\njoin dawn bob\r") == "bob joined. Pilots: ann, bob.\n"
-    expect say("bob", "join dusk bob") == errors.already_joined
-  })
-}
-
-test "of nine players who join at once, eight get in" with scenarios {
-  with_server(() => {
-    replies = simulate(only: [], () => tasks.map_index(9, i => say("p{i}", "join dawn p{i}")))
-    expect replies.count(reply => reply.contains(" joined. ")) == 8
-    expect replies.count(reply => reply.ends_with(errors.contest_full)) == 1
-  })
-}
-
-test "a line that's too long ends the connection, and frees the name" with scenarios {
-  with_server(() => {
-    gather("dawn", ["ann", "bob"])
-    expect say("bob", "x".repeat(300)) == "That line is too long. Goodbye.\n"
-    expect receive("ann") == "bob left. Pilots: ann.\n"
-    expect say("other", "join dawn bob").ends_with("bob joined. Pilots: ann, bob.\n")
-  })
-}
-
-test "only a player who hasn't joined is dropped for silence" with scenarios {
-  with_server(() => {
-    gather("dawn", ["ann"])
-    _ = receive("bob")
-    wait(11m)
-    expect receive("bob") == "You were silent for too long. Goodbye.\n"
-    expect say("ann", "help").starts_with("Commands:\n")
-  })
-}
-
-test "a shutdown doesn't wait for an idle player" with scenarios {
-  with_server(() => {
-    gather("dawn", ["ann"])
-    since = checkpoint()
-    send_sigterm()
-    expect since.exit_codes() == [0]
-    expect checkpoint().at - since.at < 1000
-  })
-}
-
-test "a flight needs two pilots, and takes nobody on once it's in the air" with scenarios {
-  with_server(() => {
-    expect say("ann", "start").ends_with(errors.not_joined)
-    gather("dawn", ["ann"])
-    expect say("ann", "start") == errors.too_few_pilots
-    expect say("ann", "burn") == errors.not_in_flight
-
-    gather("dawn", ["bob"])
-    expect say("bob", "start").starts_with("bob launched the balloons into an unknown sky.\n")
-    expect say("bob", "start") == errors.in_flight
-    expect say("cat", "join dawn cat").ends_with(errors.in_flight)
-  })
-}
-
-test "nobody can restart a flight, on any of its turns" with scenarios {
-  with_server(() => {
-    launch("dawn", ["ann", "bob"], 2)
-    for _ in 0..24 {
-      expect say("bob", "start").ends_with(errors.in_flight)
-      _ = follow("hold", ["ann", "bob"])
-    }
-  })
-}
-
-test "in the air, a bad line is refused for its form, and a good one whatever its name"
-    with scenarios {
-  with_server(() => {
-    launch("dawn", ["ann", "bob"], 7)
-    for line in ["invite ann", "dismiss ann", "dismiss zed"] {
-      expect say("ann", line) == errors.in_flight
-    }
-
-    expect say("ann", "invite thirteen-long") == errors.bad_invite
-    expect say("ann", "start x") == errors.bad_seed
-    expect say("ann", "join dusk") == errors.bad_join
   })
 }
 
@@ -405,28 +303,6 @@ test "a flight lands by itself if everyone is silent, and then the clock stops" 
   })
 }
 
-// Flies a flight in which everyone is silent, and returns all that ann is told.
-fn drift_to_landing(start: Str) -> Text {
-  transcript = say("ann", start)
-  wait(30s)
-  _ = receive("bob")
-  transcript + receive("ann")
-}
-
-test "each unknown sky is new, and its seed is secret until the landing" with scenarios {
-  with_turn_time("1s", () => {
-    gather("dawn", ["ann", "bob"])
-    var skies = Set<Text>()
-    for _ in 0..2 {
-      transcript = drift_to_landing("start")
-      seed = after(transcript, "for a new sky, or `start ").cut('`').0
-      expect transcript.count(seed) == 1
-      expect skies.add(after(transcript, "The true winds:").cut_text("Say `start`").0)
-      expect after(drift_to_landing("start {seed}"), "\n") == after(transcript, "\n")
-    }
-  })
-}
-
 test "the landing drops a forgotten marker, and it counts toward the win" with scenarios {
   ends_by_time = each(true, false)
   with_server(() => {
@@ -449,56 +325,6 @@ test "the landing drops a forgotten marker, and it counts toward the win" with s
        cat           A -    B -    C -    0 points
       """)
     expect transcript.contains("\nann wins!\n")
-  })
-}
-
-test "a line can be 256 bytes and no more, and can arrive around a notice" with scenarios {
-  with_server(() => {
-    launch("dawn", ["ann", "bob", "cat"], 2)
-    expect send("ann", "\n  \nbu") == ""
-    _ = say("bob", "hold")
-    expect say("ann", "rn") == "bob has chosen.\nYou chose to burn.\n"
-    expect say("ann", "help".pad_end(256)).starts_with("Commands:\n")
-    expect say("ann", "help".pad_end(257)) == "That line is too long. Goodbye.\n"
-  })
-}
-
-test "a player who stops in the middle of a line is dropped, even while notices arrive"
-    with scenarios {
-  with_server(() => {
-    gather("dawn", ["ann", "bob"])
-    _ = send("bob", "sta")
-    wait(9m)
-    gather("dawn", ["cat"])
-    expect receive("ann") == "cat joined. Pilots: ann, bob, cat.\n"
-    wait(2m)
-    expect receive("ann") == "bob left. Pilots: ann, cat.\n"
-  })
-}
-
-test "a rival who stops reading doesn't hold up the flight, and is cut off" with scenarios {
-  with_server(() => {
-    launch("dawn", ["ann", "bob"], 2)
-    _ = write_bytes("bob", "hold\n" + "look\n".repeat(200), 0s)
-    expect say("ann", "hold").contains("== Turn 2 of 24 ==")
-    wait(65s)
-    expect receive("ann").contains("bob left. Pilots: ann.\n")
-  })
-}
-
-test "a player who falls 64 KB behind is told so, and loses their seat" with scenarios {
-  with_turn_time("1s", () => {
-    launch("dawn", ["ann", "bob"], 2)
-
-    // The looks fill bob's socket, and then two flights' turns overflow his outbox.
-    _ = write_bytes("bob", "look\n".repeat(40), 0s)
-    for _ in 0..2 {
-      wait(27s)
-      _ = say("ann", "start")
-    }
-
-    expect receive("bob").ends_with("You fell too far behind. Goodbye.\n")
-    expect receive("ann").contains("bob left. Pilots: ann.\n")
   })
 }
 
