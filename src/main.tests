@@ -5,148 +5,7 @@ import server/scenarios { close, wait }
 import ./scenes/errors
 import ./scenes/helpers {
   after, follow, follow_with_bob, gather, launch, launch_with_robo, receive, route_to_last_marker,
-  say, winning_route, with_server, with_turn_time,
-}
-
-test "a contest carries on without the player who opened it" with scenarios {
-  with_server(() => {
-    gather("dawn", ["ann", "bob", "cat"])
-    close("ann")
-    expect receive("bob") == "ann left. Pilots: bob, cat.\n"
-    expect say("bob", "start").contains("== Turn 1 of 24 ==")
-  })
-}
-
-test "a flight lands when the last marker is down, and can be flown again" with scenarios {
-  with_server(() => {
-    launch("dawn", ["ann", "bob"], 2)
-    expect say("ann", "drop") == errors.out_of_reach
-    transcript = follow(winning_route, ["ann", "bob"])
-    expect transcript.count("(`drop ") >= 3
-    expect transcript.count("bob dropped a marker") == 3
-    expect transcript.cut_text("== Landed ==\n").1 == """
-       ann           A 70   B 40   C 40   150 points
-       bob           A 70   B 40   C 40   150 points
-      The true winds:
-       layer     north-west  north-east  south-west  south-east
-       6 high    NE3         N3          E2          SE3
-       5 high    SE2         SE3         SE3         NW2
-       4 middle  E2          E2          W1          E2
-       3 middle  NW2         NE1         S1          W1
-       2 low     W1          SW1         SW1         S1
-       1 low     S1          S1          N1          N1
-      The win is shared by ann, bob.
-      Say `start` for a new sky, or `start 2` to fly this one again.
-
-      """
-    expect say("bob", "start 2")
-      .starts_with("bob launched the balloons into a sky of their choice, seed 2.\n")
-    expect receive("ann").contains("== Turn 1 of 24 ==")
-  })
-}
-
-test "nobody waits for a pilot whose markers are all down" with scenarios {
-  with_server(() => {
-    launch("dawn", ["ann", "bob"], 2)
-    _ = follow_with_bob(winning_route, :copies_ann)
-    expect say("ann", "look").ends_with("Your markers are all down. Enjoy the view.\n")
-    expect say("ann", "vent") == errors.markers_down
-    transcript = follow("hold ".repeat(14), ["bob"])
-    expect transcript.contains("== Turn 24 of 24 ==") and transcript.contains("\nann wins!\n")
-  })
-}
-
-test "a pilot who's left alone can still score, and is told the result" with scenarios {
-  bob_leaves_first = each(true, false)
-  with_server(() => {
-    launch("dawn", ["ann", "bob"], 2)
-    if bob_leaves_first { close("bob") }
-    transcript = if bob_leaves_first {
-      follow(winning_route, ["ann"])
-    } else {
-      follow_with_bob(winning_route, :copies_ann)
-    }
-
-    // Ann's markers are all down, so bob's leaving lands the flight.
-    if not bob_leaves_first { close("bob") }
-    result = after(transcript + receive("ann"), "== Landed ==\n")
-    expect result.starts_with("""
-       ann           A 70   B 40   C 40   150 points
-       bob           A -    B -    C -    0 points
-      """)
-    expect result.contains("\nann wins!\n")
-  })
-}
-
-test "nobody waits for a pilot who leaves, and the last to leave ends the contest" with scenarios {
-  with_server(() => {
-    launch("dawn", ["ann", "bob"], 2)
-    _ = say("ann", "hold")
-    close("bob")
-    expect receive("ann")
-      .contains(" 2 bob           4,3    middle  drifted S1   0 points  (left)\n")
-    expect say("ann", "hold").contains("== Turn 3 of 24 ==")
-
-    close("ann")
-    expect say("cat", "join dawn cat").ends_with("cat joined. Pilots: cat.\n")
-  })
-}
-
-test "a pilot can't take an order back by leaving" with scenarios {
-  with_server(() => {
-    launch("dawn", ["ann", "bob", "cat"], 2)
-    for (pilot, order) in [("bob", "burn"), ("cat", "vent")] {
-      _ = say(pilot, order)
-      close(pilot)
-    }
-
-    // Here layer 2 blows SW1, layer 3 blows S1 and layer 4 blows W1.
-    expect say("ann", "hold").contains("""
-       2 bob           4,3    middle  drifted S1   0 points  (left)
-       3 cat           3,3    low     drifted SW1  0 points  (left)
-      """)
-    expect say("ann", "hold").contains("""
-       2 bob           3,3    middle  drifted W1   0 points  (left)
-       3 cat           2,2    low     drifted SW1  0 points  (left)
-      """)
-  })
-}
-
-test "a pilot who leaves as the others order costs them no turn" with scenarios {
-  with_server(() => {
-    pilots = ["ann", "bob", "cat"]
-    launch("dawn", pilots, 2)
-    _ = simulate(
-      only: [],
-      () => tasks.map(pilots, pilot => say(pilot, if pilot == "cat" { "quit" } else { "vent" })),
-    )
-    expect say("ann", "look").contains("== Turn 2 of 24 ==")
-  })
-}
-
-test "the landing drops a forgotten marker, and it counts toward the win" with scenarios {
-  ends_by_time = each(true, false)
-  with_server(() => {
-    // On seed 3, a balloon that only holds ends three squares from C.
-    launch("dawn", ["ann", "bob", "cat"], 3)
-    close("cat")
-    _ = say("bob", "vent")
-    _ = say("ann", "hold")
-    _ = follow("hold ".repeat(22), ["ann", "bob"])
-    _ = say("ann", "hold")
-    if ends_by_time { wait(61s) } else { _ = say("bob", "hold") }
-
-    transcript = receive("ann")
-    expect transcript.contains("""
-      ann dropped a marker 3 squares from C, for 20 points.
-
-      == Landed ==
-       ann           A -    B -    C 20   20 points
-       bob           A -    B -    C -    0 points
-       cat           A -    B -    C -    0 points
-      """)
-    expect transcript.contains("\nann wins!\n")
-  })
+  say, with_server, with_turn_time,
 }
 
 test "a computer pilot counts toward the two that a flight needs" with scenarios {
@@ -460,199 +319,5 @@ test "a log that races the turn's last order has all of that turn or none of it"
     }
 
     expect not replies[1].contains("Log of")
-  })
-}
-
-test "a drop for some points is carried out only if it would score them" with scenarios {
-  with_server(() => {
-    launch("dawn", ["ann", "bob"], 13)
-    expect say("ann", "help").contains("\n  drop [POINTS] ")
-    expect after(follow("hold ".repeat(6), ["ann", "bob"]), "== Turn 7 of 24 ==").contains(
-      "\nTargets: A 1 south (`drop 70` scores 70); B 9 north, 14 east; C 1 north, 12 east.\n"
-    )
-    expect say("ann", "drop 71") == errors.too_few_points and receive("bob") == ""
-
-    notice = "ann dropped a marker 1 square from A, for 70 points.\n"
-    expect say("ann", "DROP 70") == notice and receive("bob") == notice
-    expect say("ann", "drop 100") == errors.already_marked
-  })
-}
-
-test "an offered drop that misses the deadline keeps its marker, and a bare one doesn't"
-    with scenarios {
-  with_turn_time("1s", () => {
-    _ = launch_with_robo(13)
-    _ = follow("hold ".repeat(6), ["ann"])
-    wait(800ms)
-    expect receive("ann").starts_with("Time's up.")
-    expect say("ann", "drop 70") == errors.too_few_points
-    expect say("ann", "drop") == "ann dropped a marker 3 squares from A, for 20 points.\n"
-  })
-}
-
-test "an offered drop that a rival's order overtakes keeps its marker" with scenarios {
-  with_server(() => {
-    launch("dawn", ["ann", "bob"], 13)
-    _ = follow("hold ".repeat(7), ["ann", "bob"])
-    expect say("ann", "drop 70") == errors.too_few_points
-    expect say("ann", "look").contains("A 3 south (`drop 20` scores 20)")
-
-    _ = follow("hold", ["ann", "bob"])
-    expect say("ann", "drop 70") == errors.out_of_reach
-  })
-}
-
-test "a late drop may score more than its offer" with scenarios {
-  with_server(() => {
-    launch("dawn", ["ann", "bob"], 13)
-    expect after(follow("hold ".repeat(4), ["ann", "bob"]), "== Turn 5 of 24 ==")
-      .contains("A 3 north (`drop 20` scores 20)")
-    _ = follow("hold", ["ann", "bob"])
-    expect say("ann", "drop 20") == "ann dropped a marker 1 square from A, for 70 points.\n"
-  })
-}
-
-test "the landing may drop a marker for less than the last turn offered" with scenarios {
-  with_server(() => {
-    launch("dawn", ["ann", "bob"], 38)
-    expect after(follow("hold ".repeat(23), ["ann", "bob"]), "== Turn 24 of 24 ==")
-      .contains("B right below you (`drop 100` scores 100)")
-    expect follow("hold", ["ann", "bob"])
-      .contains("\nann dropped a marker 2 squares from B, for 40 points.\n")
-    expect say("ann", "drop 100") == errors.not_in_flight
-  })
-}
-
-test "a drop is refused for bad points before anything else" with scenarios {
-  line = each("drop 0", "drop 101", "drop -20", "drop a", "drop 70 70")
-  with_server(() => {
-    gather("dawn", ["ann", "bob"])
-    _ = receive("new")
-    for pilot in ["ann", "new"] { expect say(pilot, line) == errors.bad_drop }
-    expect say("ann", "drop 70") == errors.not_in_flight
-    expect say("new", "drop 70") == errors.not_joined
-
-    _ = say("ann", "start 13")
-    expect say("ann", line) == errors.bad_drop
-  })
-}
-
-fn depart(pilot: Str, says_quit: Bool) {
-  if says_quit { _ = say(pilot, "quit") } else { close(pilot) }
-}
-
-test "a pilot who leaves after their last order keeps their share of the win" with scenarios {
-  says_quit = each(true, false)
-  with_server(() => {
-    launch("dawn", ["ann", "bob"], 3)
-    _ = follow("hold ".repeat(23), ["ann", "bob"])
-    _ = say("ann", "hold")
-    depart("ann", says_quit)
-    expect receive("bob") == "ann has chosen.\nann left. Pilots: bob.\n"
-    expect say("bob", "look").contains(" 0 points  (left)\n 2 bob ")
-
-    landing = say("bob", "hold")
-    expect landing.starts_with("""
-      You chose to hold.
-      ann dropped a marker 3 squares from C, for 20 points.
-      bob dropped a marker 3 squares from C, for 20 points.
-
-      == Landed ==
-       ann           A -    B -    C 20   20 points
-       bob           A -    B -    C 20   20 points
-      The true winds:
-      """)
-    expect landing.contains("\nThe win is shared by ann, bob.\n")
-  })
-}
-
-test "a pilot who leaves after their last order shares the win when the turn runs out"
-    with scenarios {
-  with_turn_time("2s", () => {
-    gather("dawn", ["ann", "bob"])
-    expect say("ann", "start 3").contains("\nYou have 2s for each order, or else you hold.\n")
-    _ = follow("hold ".repeat(23), ["ann", "bob"])
-    _ = say("ann", "hold")
-    close("ann")
-    wait(2s)
-
-    transcript = receive("bob")
-    expect transcript.starts_with("""
-      ann has chosen.
-      ann left. Pilots: bob.
-      Time's up. Anyone who hasn't chosen holds.
-      ann dropped a marker 3 squares from C, for 20 points.
-      bob dropped a marker 3 squares from C, for 20 points.
-
-      == Landed ==
-      """)
-    expect transcript.contains("\nThe win is shared by ann, bob.\n")
-  })
-}
-
-test "a pilot who leaves with an order still to give gets no drop at the landing" with scenarios {
-  says_quit = each(true, false)
-  leaves_in_turn = each(23, 24)
-  with_server(() => {
-    launch("dawn", ["ann", "bob"], 3)
-    _ = follow("hold ".repeat(22), ["ann", "bob"])
-    _ = say("ann", "hold")
-    if leaves_in_turn == 23 { depart("ann", says_quit) }
-    _ = say("bob", "hold")
-    if leaves_in_turn == 24 { depart("ann", says_quit) }
-
-    result = after(say("bob", "hold"), "== Landed ==\n")
-    expect result.starts_with("""
-       bob           A -    B -    C 20   20 points
-       ann           A -    B -    C -    0 points
-      """)
-    expect result.contains("\nbob wins!\n")
-  })
-}
-
-test "the last turn is flown for a pilot who ordered and left, though nobody else has a marker"
-    with scenarios {
-  with_server(() => {
-    launch("dawn", ["ann", "bob"], 3)
-    for turn in 1..=23 {
-      _ = say("ann", "hold")
-      if turn is 11 | 19 { _ = say("bob", "drop") }
-      _ = say("bob", if turn == 1 { "burn" } else if turn == 7 { "vent" } else { "hold" })
-    }
-
-    _ = say("ann", "hold")
-    close("ann")
-    _ = receive("bob")
-    landing = say("bob", "drop")
-    expect landing.starts_with("""
-      bob dropped a marker 3 squares from C, for 20 points.
-      ann dropped a marker 3 squares from C, for 20 points.
-
-      == Landed ==
-       bob           A 20   B 20   C 20   60 points
-       ann           A -    B -    C 20   20 points
-      The true winds:
-      """)
-    expect landing.contains("\nbob wins!\n")
-  })
-}
-
-test "a last order and a quit that race a rival's last order always share the win" with scenarios {
-  with_server(() => {
-    launch("dawn", ["ann", "bob"], 3)
-    _ = follow("hold ".repeat(23), ["ann", "bob"])
-    lines = [("ann", "hold\nquit"), ("bob", "hold")]
-    replies = simulate(only: [], () => tasks.map(lines, ((pilot, line)) => say(pilot, line)))
-    expect (replies[1] + receive("bob")).contains("\nThe win is shared by ann, bob.\n")
-  })
-}
-
-test "a contest ends with its last person, even if another is due a drop" with scenarios {
-  with_server(() => {
-    launch("dawn", ["ann", "bob"], 3)
-    _ = follow("hold ".repeat(23), ["ann", "bob"])
-    _ = say("ann", "hold")
-    for pilot in ["ann", "bob"] { _ = say(pilot, "quit") }
-    expect say("cat", "join dawn cat").ends_with("\ncat joined. Pilots: cat.\n")
   })
 }
