@@ -84,17 +84,21 @@ fn Contest.apply(edit self, event: Event) {
   }
 }
 
+fn launched(seed: Int, players: [Player], has_computer: Bool) -> Contest {
+  var contest = Contest(60s)
+  for player in players { contest.apply(:joins(player)) }
+  if has_computer { contest.invite("robo") }
+  contest.act("ann", :start(seed))
+  contest
+}
+
 test "whatever players do, a turn waits only for someone who's there, and the flight lands" (
   seed: Int,
   has_computer: Bool,
   events: List<Event>,
 ) {
   set_time_limit(120s)  // The claims about each outbox are checked at every call.
-  var contest = Contest(60s)
-  for player in Player.all { contest.apply(:joins(player)) }
-  if has_computer { contest.invite("robo") }
-  contest.act("ann", :start(seed))
-
+  var contest = launched(seed, Player.all, has_computer)
   for event in events {
     contest.apply(event)
     expect contest.is_empty() == contest.members.all(member => member.is_computer)
@@ -126,10 +130,7 @@ test "the drop that was offered never scores less than the offer, however late i
   turns: [(Order, Bool); turn_count],
 ) {
   set_time_limit(120s)  // The claims about each outbox are checked at every call.
-  var contest = Contest(60s), offers = List<Offer>()
-  for player in [Player.ann, :bob] { contest.apply(:joins(player)) }
-  contest.act("ann", :start(seed))
-
+  var contest = launched(seed, [:ann, :bob], has_computer: false), offers = List<Offer>()
   for (order, runs_out) in turns {
     current = offer_in(contest.take_outbox("ann").text)
     if current is some(offer) { offers.push_unique(offer) }
@@ -152,11 +153,7 @@ type MarkerCount = Int where 0 <= it <= 3
 // Everyone flies as a computer pilot would, but keeps some markers. Ann and bob keep at least one,
 // so the last turn waits for both.
 fn contest_in_last_turn(seed: Int, has_computer: Bool, kept: [MarkerCount; 3]) -> Contest {
-  var contest = Contest(60s)
-  for player in Player.all { contest.apply(:joins(player)) }
-  if has_computer { contest.invite("robo") }
-  contest.act("ann", :start(seed))
-
+  var contest = launched(seed, Player.all, has_computer)
   for _ in 0..23 {
     for seat, player in Player.all {
       view = contest.view("{player.name}")
