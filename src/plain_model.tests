@@ -1,13 +1,15 @@
 // Plays whole flights, and compares what each player reads with a plain model that's written from
 // README.md. The model takes the seed's winds and targets, and none of the game's rules.
 import random
+import ./balloon { Order }
+import ./command { Name }
 import ./computer
 import ./contest { Contest }
-import ./course { Course, Points }
+import ./course { Course, Points, Target }
 import ./flight { Flight }
-import ./pilot as pilot_module
-import ./sky { Sky, Wind }
-import ./command { Name }
+import ./land { Position, Region }
+import ./pilot { Move }
+import ./sky { Layer, Sky, Wind }
 
 data PlainPilot {
   name: Text,
@@ -204,8 +206,9 @@ fn expect_true_notebook(text: Str, air: Sky) {
   }
 }
 
-// A pilot with no order is silent, and the turn then runs out of time.
-data Move { order: Order?, tries_to_drop: Bool, wanted: Points = 0 }
+// What a person tries in a turn, which may be refused. One with no order is silent, and the turn
+// then runs out of time.
+data Attempt { order: Order?, tries_to_drop: Bool, wanted: Points = 0 }
 
 // The real contest and the model, side by side. `news` is what everyone should read next. `twin`
 // is the same flight with a person in every seat, and the model's computer pilots choose from what
@@ -240,7 +243,7 @@ fn Game.new(seed: Int, names: [Text], computers: [Text] = []) -> Game {
   Game { real, twin: Flight(seed, names.map(name => Name(name))), air, layout, pilots }
 }
 
-fn Game.advice(self, index: Size) -> pilot_module.Move {
+fn Game.advice(self, index: Size) -> Move {
   computer.choose(@twin.view(@pilots[index].name), index)
 }
 
@@ -262,21 +265,21 @@ fn Game.play_computers(edit self) {
   }
 }
 
-fn Game.play(edit self, index: Size, move: Move) {
+fn Game.play(edit self, index: Size, attempt: Attempt) {
   edit pilot = @pilots[index]
   if pilot.has_left { return }
 
-  if move.tries_to_drop {
-    if pilot.drop(@layout, move.wanted) is some(notice) {
-      @real.act(pilot.name, :drop(move.wanted))
+  if attempt.tries_to_drop {
+    if pilot.drop(@layout, attempt.wanted) is some(notice) {
+      @real.act(pilot.name, :drop(attempt.wanted))
       _ = @twin.drop_marker(pilot.name)
       @news.push(notice)
     } else {
-      expect @real.act(pilot.name, :drop(move.wanted)) fails _
+      expect @real.act(pilot.name, :drop(attempt.wanted)) fails _
     }
   }
 
-  order = move.order else return
+  order = attempt.order else return
   if pilot.can(order) {
     @real.act(pilot.name, :order(order))
     @twin.give_order(pilot.name, order)
@@ -415,17 +418,17 @@ const rival_names: List<Text> = ["ann", "cat", "dan", "eve", "fay", "gus", "twel
 test "players read just what a plain model says that they should" (
   seed: Int,
   rival_count: RivalCount,
-  turns: [([Move; 7], Order?); 24],
+  turns: [([Attempt; 7], Order?); 24],
   leaver: u8,
   leaves_at: Turn,
 ) {
   set_time_limit(120s)  // Up to eight players each read 24 maps.
   var game = Game(seed, rival_names[..rival_count] + ["bob"])
-  for turn, (moves, bobs_order) in turns {
-    for index in 0..rival_count { game.play(index, moves[index]) }
+  for turn, (attempts, bobs_order) in turns {
+    for index in 0..rival_count { game.play(index, attempts[index]) }
     if turn == leaves_at { game.leave(Int(leaver) % rival_count) }
 
-    game.play(rival_count, Move { order: bobs_order, tries_to_drop: false })
+    game.play(rival_count, Attempt { order: bobs_order, tries_to_drop: false })
     game.end_turn()
     if turn < 23 { game.expect_turn(turn + 2) } else { game.expect_landing(seed) }
   }
@@ -448,9 +451,9 @@ fn fly_beside_computers(
     if game.pilots.any(pilot => pilot.is_playing() and not pilot.is_computer) {
       if turn > 0 { game.expect_turn(turn + 1) }
       advice = game.advice(0)
-      game.play(0, Move { order: advice.order, tries_to_drop: advice.drops })
+      game.play(0, Attempt { order: advice.order, tries_to_drop: advice.drops })
       if turn == leaves_at { game.leave(bob) }
-      game.play(bob, Move { order: bobs_order, tries_to_drop: false })
+      game.play(bob, Attempt { order: bobs_order, tries_to_drop: false })
     } else {
       unseen += 1
     }
