@@ -1,5 +1,5 @@
 // Flies many full contests at once on the built server, over real sockets.
-// Tests of behavior and races are in src/main.tests.
+// Tests of behavior and races are in src/scenes/.
 import net
 import tasks
 import ./built_server { Server }
