@@ -36,6 +36,11 @@ pub proof fn a_view_shows_no_secret(a: Flight, b: Flight, viewer: Name) {
   claim if a.view(viewer) returns view_a and b.view(viewer) returns view_b { view_a == view_b }
   claim a.has_all_orders() == b.has_all_orders() and a.is_over() == b.is_over()
   claim a.has_turn_for_person() == b.has_turn_for_person()
+
+  // This step makes the proof quicker and steadier.
+  prove every i in 0..a.pilots.size {
+    a.pilots[i].log.last()?.drift == b.pilots[i].log.last()?.drift
+  }
 }
 
 pub fn a_log_shows_no_secret(a: Flight, b: Flight, viewer: Name, name: Name) -> ProofOnly<Bool>
@@ -162,7 +167,6 @@ pub fn computer_moves_show_only_their_drops(
     }
   }
 
-  prove every i in 0..a.pilots.size { a.pilots[i].marks == b.pilots[i].marks }
   proof_only(marks_a == marks_b and a.looks_like(b, viewer))
 }
 
